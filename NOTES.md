@@ -1,0 +1,16 @@
+# Notes
+
+## Open questions
+SPEC.md leaves the game itself open. These are the readings that the program takes.
+- **Which clears reverse gravity?** Those in which a purple group vanishes.
+- **How large are the board and a group?** The board is 8 by 8, and a group is four or more gems of one color that touch side to side. So the longest possible cascade has 16 clears.
+- **What is a legal drop?** One gem of any of the five colors, in any column that isn't full. The player chooses both.
+- **What is an answer?** A legal drop that sets off at least the stated number of clears. A drop that sets off more counts against "one answer" too.
+
+## Rules that must always hold
+1. Nothing on a starting board clears or falls before my move.
+2. The stated drop produces exactly the stated number of clears.
+3. A puzzle is marked as having one answer only after every other legal drop has been tried, and has fallen short.
+4. The frames show what really happens: only groups vanish, and falling never loses, adds or reorders a gem.
+5. A composed puzzle is the one that I asked for, or I'm told that none was found.
+6. The same seed and options give me the same puzzles, on any machine.
