@@ -1,0 +1,68 @@
+// Sets of cells on the 8 by 8 board, and gravity as bit extraction.
+//
+// Each column is packed into one byte of a u64, so one operation moves all eight columns.
+
+pub const side = 8
+
+pub type Column = Int where 0 <= it < side
+
+// How far a cell is from the floor, which is the edge that gravity pulls toward.
+pub type Level = Int where 0 <= it < side
+
+// The cell at a column and a level is bit 8 * column + level.
+pub type Cells = u64
+
+pub const floor: Cells = 0x0101_0101_0101_0101
+pub const ceiling: Cells = floor << 7
+
+pub inline fn cell(column: Column, level: Level) -> Cells { u64(1) << (side * column + level) }
+
+// Moves every cell away from the floor. Those that pass the ceiling are lost.
+pub inline fn raise(cells: Cells, distance: Level) -> Cells {
+  (cells <<% distance) & ~(floor * ((u64(1) << distance) - 1))
+}
+
+// Returns whether every cell rests on the floor or on another of the cells.
+pub inline fn is_packed(cells: Cells) -> Bool { cells & ~(raise(cells, 1) | floor) == 0 }
+
+// Swaps the floor and the ceiling.
+pub inline fn upside_down(cells: Cells) -> Cells { cells.reverse_bits().swap_bytes() }
+
+// How a set of cells falls to the floor. It's worked out once, and then used on each bit plane.
+//
+// A cell falls by the number of gaps below it, in up to three hops: one for each binary digit of
+// that number, from the lowest. Each field holds the cells that take that hop, where they are
+// before it. In that order no cell ever lands on another.
+pub data Fall { by_one: Cells, by_two: Cells, by_four: Cells }
+
+pub inline fn Fall.of(kept: Cells) -> Fall {
+  gaps = raise(~kept, 1)
+  ones = running_parity(gaps)
+  by_one = kept & ones
+  after_one = hop_down(kept, by_one, 1)
+
+  // Counting only every second gap gives the next digit.
+  second_gaps = gaps & ~ones
+  twos = running_parity(second_gaps)
+  by_two = after_one & twos
+  after_two = hop_down(after_one, by_two, 2)
+
+  Fall { by_one, by_two, by_four: after_two & running_parity(second_gaps & ~twos) }
+}
+
+// Packs a plane's bits against the floor, as PEXT would if it worked on each byte by itself. The
+// plane has no bits outside the cells that were kept.
+pub inline fn Fall.extract(self, plane: Cells) -> Cells {
+  hop_down(hop_down(hop_down(plane, @by_one, 1), @by_two, 2), @by_four, 4)
+}
+
+inline fn hop_down(plane: Cells, movers: Cells, distance: Level) -> Cells {
+  (plane & ~movers) | ((plane & movers) >> distance)
+}
+
+// Returns the cells that have an odd number of marks at or below them in their column.
+inline fn running_parity(marks: Cells) -> Cells {
+  pairs = marks ^ raise(marks, 1)
+  fours = pairs ^ raise(pairs, 2)
+  fours ^ raise(fours, 4)
+}
