@@ -1,0 +1,143 @@
+// The rules of the game, on bitboards.
+import ./columns { Cells, Column, Fall, Level, ceiling, side }
+
+pub table Gem | letter: Char | code: Code {
+  red         | 'R'          | 1
+  yellow      | 'Y'          | 2
+  green       | 'G'          | 3
+  blue        | 'B'          | 4
+  purple      | 'P'          | 5
+}
+
+// The number that a board stores for a gem. An empty cell has 0.
+type Code = Int where 1 <= it <= 5
+
+// Gravity reverses whenever gems of this color vanish.
+pub const flip_gem = Gem.purple
+
+pub type Gravity = down | up
+
+pub fn Gravity.reversed(self) -> Gravity {
+  if self is :down { :up } else { :down }
+}
+
+// The player's move.
+pub data Drop { gem: Gem, column: Column }
+
+// Each plane has one binary digit of every cell's code. Levels count from the edge that gravity
+// pulls toward, so the same code handles both directions, and a reversal turns the planes over.
+pub data Board { ones: Cells = 0, twos: Cells = 0, fours: Cells = 0, gravity: Gravity = :down }
+
+pub inline fn Board.occupied(self) -> Cells { @ones | @twos | @fours }
+
+pub fn Board.gem_count(self) -> Int { @occupied().count_ones() }
+
+pub inline fn Board.cells_of(self, gem: Gem) -> Cells {
+  ~((@ones ^ spread(gem, 1)) | (@twos ^ spread(gem, 2)) | (@fours ^ spread(gem, 4)))
+}
+
+pub fn Board.gem_at(self, column: Column, level: Level) -> Gem? {
+  Gem.all.first_where(gem => @cells_of(gem) & columns.cell(column, level) != 0)
+}
+
+// Puts a gem in each of the cells, which have to be empty.
+pub inline fn Board.with_gems(self, gem: Gem, cells: Cells) -> Board {
+  Board {
+    ones: @ones | (cells & spread(gem, 1)),
+    twos: @twos | (cells & spread(gem, 2)),
+    fours: @fours | (cells & spread(gem, 4)),
+    gravity: @gravity,
+  }
+}
+
+// Empties the cells. Nothing falls.
+pub inline fn Board.without(self, cells: Cells) -> Board { @map_planes(plane => plane & ~cells) }
+
+pub inline fn Board.map_planes(self, change: fn(Cells) -> Cells) -> Board {
+  Board { ones: change(@ones), twos: change(@twos), fours: change(@fours), gravity: @gravity }
+}
+
+// Returns every cell if the gem's code has the digit, and otherwise none.
+inline fn spread(gem: Gem, digit: Int) -> Cells {
+  if gem.code & digit != 0 { ~u64(0) } else { 0 }
+}
+
+// Returns the gems that are in a group of four or more, in all colors at once and with no loop.
+//
+// Call two touching gems of one color linked. A group has four or more gems just when it has a
+// core: a gem with three links, or two linked gems that each have two. Every gem of such a group is
+// in a core or linked to one, so a flood of one step from the cores covers it.
+pub inline fn Board.groups(self) -> Cells {
+  above = @links(1) & ~ceiling
+  right = @links(side)
+  below = above <<% 1
+  left = right <<% side
+
+  has_two = (above & below) | (left & right) | ((above | below) & (left | right))
+  has_three = (above & below & (left | right)) | (left & right & (above | below))
+  cores = has_three | (has_two & linked_to(has_two, above, right))
+  cores | linked_to(cores, above, right)
+}
+
+// Returns the gems that have the same color as the one that's `distance` bits higher.
+inline fn Board.links(self, distance: Int) -> Cells {
+  require 1 <= distance <= side
+
+  @occupied() & ~@map_planes(plane => plane ^ (plane >> distance)).occupied()
+}
+
+// `above` and `right` are the gems that have a link in that direction.
+inline fn linked_to(cells: Cells, above: Cells, right: Cells) -> Cells {
+  ((cells >> 1) & above)
+    | ((cells & above) <<% 1)
+    | ((cells >> side) & right)
+    | ((cells & right) <<% side)
+}
+
+// Returns whether nothing on the board would clear or fall.
+pub fn Board.is_at_rest(self) -> Bool { columns.is_packed(@occupied()) and @groups() == 0 }
+
+// Reverses gravity, and lets the gems fall to the other edge.
+pub inline fn Board.flipped(self) -> Board {
+  Board { ..@map_planes(columns.upside_down), gravity: @gravity.reversed() }.settled()
+}
+
+inline fn Board.settled(self) -> Board {
+  fall = Fall.of(@occupied())
+  @map_planes(plane => fall.extract(plane))
+}
+
+// Returns whether gravity reverses when these gems vanish.
+pub inline fn Board.is_reversal(self, vanishing: Cells) -> Bool {
+  vanishing & @cells_of(flip_gem) != 0
+}
+
+// Plays one clear: the gems vanish, gravity may reverse, and the rest fall.
+pub inline fn Board.cleared(self, vanishing: Cells) -> Board {
+  rest = @without(vanishing)
+  if @is_reversal(vanishing) { rest.flipped() } else { rest.settled() }
+}
+
+// Returns the board just as the gem lands, or none if its column is full.
+pub fn Board.dropped(self, drop: Drop) -> Board? {
+  level = ((@occupied() >> (side * drop.column)) & 0xff).bit_width()
+  @with_gems(drop.gem, columns.cell(drop.column, try Level.of(level)))
+}
+
+// All that follows from one drop.
+pub data Cascade { clears: Size, flips: Size, finish: Board }
+
+// Plays clears until no group is left.
+pub fn Board.cascade(self) -> Cascade {
+  var board = self, clears = 0, flips = 0
+  loop {
+    vanishing = board.groups()
+    if vanishing == 0 { return Cascade { clears, flips, finish: board } }
+    clears += 1
+    flips += Int(board.is_reversal(vanishing))
+    board = board.cleared(vanishing)
+  }
+}
+
+// Returns none if the drop isn't legal.
+pub fn Board.play(self, drop: Drop) -> Cascade? { (try @dropped(drop)).cascade() }
