@@ -1,0 +1,107 @@
+// Boards as text. Whatever is drawn without marks can be read back.
+import ./board { Board, Gem, Gravity }
+import ./columns { Cells, Level, side }
+
+const floor_line = "==============="
+const open_line = "---------------"
+const column_numbers = "1 2 3 4 5 6 7 8"
+
+// The number of characters in each line of a drawing.
+pub const width = 2 * side - 1
+
+// Some gems, and the symbol to draw in place of their letters.
+pub data Marks { cells: Cells = 0, symbol: Char = '*' }
+
+// Returns the rows between two edges, and then the columns' numbers. The edge that gravity pulls
+// toward is a double line.
+pub fn draw(board: Board, marks: Marks = Marks {}) -> List<Text> {
+  (top, bottom) = match board.gravity {
+    :down => (open_line, floor_line)
+    :up => (floor_line, open_line)
+  }
+
+  var lines: List<Text> = [top]
+  for row in 0..side {
+    lines.push(draw_level(board, level_of(row, board.gravity), marks))
+  }
+
+  lines.push(bottom)
+  lines.push(column_numbers)
+  lines
+}
+
+fn draw_level(board: Board, level: Level, marks: Marks) -> Text {
+  List
+    .filled_by(side, column => {
+      gem = board.gem_at(column, level) else return "."
+      "{if marks.cells & columns.cell(column, level) != 0 { marks.symbol } else { gem.letter }}"
+    })
+    .join(" ")
+}
+
+// Rows count from the top of the screen.
+fn level_of(row: Level, gravity: Gravity) -> Level {
+  if gravity is :up { row } else { side - 1 - row }
+}
+
+pub type ReadError = bad_row(line: Int) | misplaced_floor(line: Int) | wrong_row_count(Int)
+
+ReadError is Shown {
+  fn text(self) -> Text {
+    match self {
+      :bad_row(line) => "line {line}: a row has 8 cells, and each is one of R Y G B P and ."
+      :misplaced_floor(line) => "line {line}: a board has one line of =, above or below its rows"
+      :wrong_row_count(count) => "a board has 8 rows, and this has {count}"
+    }
+  }
+}
+
+// Reads a drawing. Spaces, blank lines, the edges and the columns' numbers are all optional, and
+// gravity pulls down unless a line of = comes before the rows. The board may not be at rest.
+pub fn read(text: Str) -> Board {
+  var board = Board {}, row_count = 0, has_floor = false
+  for index, line in text.lines() {
+    symbols = line.words().list().join("")
+    if symbols.bytes.all(symbol => symbol == '-') or symbols == "12345678" { continue }
+    if symbols.bytes.all(symbol => symbol == '=') {
+      if has_floor or 0 < row_count < side { fail ReadError.misplaced_floor(index + 1) }
+      has_floor = true
+      if row_count == 0 { board.gravity = :up }
+      continue
+    }
+
+    gems = read_row(symbols) else fail ReadError.bad_row(index + 1)
+    if row_count < side {
+      board = with_level(board, level_of(row_count, board.gravity), gems)
+    }
+
+    row_count += 1
+  }
+
+  if row_count != side { fail ReadError.wrong_row_count(row_count) }
+  board
+}
+
+type Row = [Gem?; side]
+
+fn read_row(symbols: [u8]) -> Row? {
+  if symbols.size != side { return none }
+
+  var gems: Row = [none; side]
+  for column, symbol in symbols {
+    if symbol != '.' {
+      gems[column] = try Gem.all.first_where(gem => gem.letter == Char(symbol))
+    }
+  }
+
+  gems
+}
+
+fn with_level(board: Board, level: Level, gems: Row) -> Board {
+  var filled = board
+  for column, cell in gems {
+    if cell is some(gem) { filled = filled.with_gems(gem, columns.cell(column, level)) }
+  }
+
+  filled
+}
