@@ -3,6 +3,7 @@
 import random
 import ./board { Board, Drop, Gem, Gravity }
 import ./columns
+import ./drawing
 
 // The gem in row r, counting from the top of the screen, and column c is gems[8 * r + c].
 pub data Grid { gems: List<Gem?>, gravity: Gravity }
@@ -118,4 +119,10 @@ pub fn resting_grid(seed: u32) -> Grid {
   grid.fall()
   while grid.clear() {}
   grid
+}
+
+// Reads the bottom rows of a board, as in "G....... RRR.....".
+pub fn board_of(rows: Str) -> Board {
+  lines = rows.words().list()
+  drawing.read("........\n".repeat(8 - lines.size) + lines.join("\n"))
 }
