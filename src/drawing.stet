@@ -6,8 +6,9 @@ const floor_line = "==============="
 const open_line = "---------------"
 const column_numbers = "1 2 3 4 5 6 7 8"
 
-// The number of characters in each line of a drawing.
+// The size of a drawing, in characters.
 pub const width = 2 * side - 1
+pub const height = side + 3
 
 // Some gems, and the symbol to draw in place of their letters.
 pub data Marks { cells: Cells = 0, symbol: Char = '*' }

@@ -1,0 +1,72 @@
+// A puzzle as it's printed: the board, the trigger and the answer, a frame at a time.
+import ./board { Board, Drop, Gem }
+import ./columns { Cells }
+import ./drawing { Marks }
+import ./puzzle { Puzzle }
+
+// Four frames fit side by side in 80 columns.
+const frames_per_row = 4
+const gutter = 5
+
+data Frame { caption: Text, board: Board, marks: Marks = Marks {} }
+
+pub fn describe(title: Str, puzzle: Puzzle) -> Text {
+  clears = puzzle.cascade.clears.with_noun("clear", "clears")
+  flips = puzzle.cascade.flips.with_noun("flip", "flips")
+  answers = if puzzle.has_one_answer() { "one answer" } else { "several answers" }
+
+  var text = "{title}: {clears}, {flips}, {answers}\n\n"
+  for line in drawing.draw(puzzle.start) { text.add("{line}\n") }
+  text.add("\nTrigger: {drop_text(puzzle.trigger)}\n{other_drops_text(puzzle)}")
+  for row in frames(puzzle).chunks(frames_per_row) { text.add("\n{side_by_side(row)}") }
+  text
+}
+
+fn drop_text(drop: Drop) -> Text { "{drop.gem.name} in column {drop.column + 1}" }
+
+fn other_drops_text(puzzle: Puzzle) -> Text {
+  decoys = puzzle.decoy_count()
+  var text = "Other legal drops: {puzzle.others.size} tried, {decoys} with a shorter cascade\n"
+  for trial in puzzle.other_answers() {
+    clears = trial.clears.with_noun("clear", "clears")
+    text.add("Also an answer: {drop_text(trial.drop)}, {clears}\n")
+  }
+
+  text
+}
+
+// Returns the gem as it lands, the board just before each clear, and the board that's left.
+fn frames(puzzle: Puzzle) -> List<Frame> {
+  var board = puzzle.start.dropped(puzzle.trigger) else panic("a puzzle's trigger is legal")
+  landed = Marks { cells: board.occupied() & ~puzzle.start.occupied(), symbol: '@' }
+  var shown: List<Frame> = [
+    Frame { caption: "drop {puzzle.trigger.gem.name}", board, marks: landed },
+  ]
+  for number in 1..=puzzle.cascade.clears {
+    vanishing = board.groups()
+    caption = "{number}: {clear_text(board, vanishing)}"
+    shown.push(Frame { caption, board, marks: Marks { cells: vanishing } })
+    board = board.cleared(vanishing)
+  }
+
+  shown.push(Frame { caption: "finish", board })
+  shown
+}
+
+// Several colors are given by their letters, so that the caption fits above its frame.
+fn clear_text(board: Board, vanishing: Cells) -> Text {
+  gems = Gem.all.filter(gem => board.cells_of(gem) & vanishing != 0)
+  colors = if gems is [gem] { "{gem.name}" } else { gems.map(gem => "{gem.letter}").join("") }
+  if board.is_reversal(vanishing) { "{colors}, flip" } else { colors }
+}
+
+fn side_by_side(row: [Frame]) -> Text {
+  captions = row.map(frame => frame.caption.pad_end(drawing.width + gutter)).join("")
+  pictures = row.map(frame => drawing.draw(frame.board, frame.marks))
+  var text = "{captions.trim_end()}\n"
+  for line in 0..drawing.height {
+    text.add("{pictures.map(picture => picture[line]).join(" ".repeat(gutter))}\n")
+  }
+
+  text
+}
