@@ -17,6 +17,16 @@ pub const ceiling: Cells = floor << 7
 
 pub inline fn cell(column: Column, level: Level) -> Cells { u64(1) << (side * column + level) }
 
+// Visits a set of one cell for each of the cells.
+pub inline fn each_cell(cells: Cells, visit: fn(Cells)) {
+  var left = cells
+  while left != 0 {
+    rest = left & (left - 1)
+    visit(left ^ rest)
+    left = rest
+  }
+}
+
 // Moves every cell away from the floor. Those that pass the ceiling are lost.
 pub inline fn raise(cells: Cells, distance: Level) -> Cells {
   (cells <<% distance) & ~(floor * ((u64(1) << distance) - 1))
@@ -58,6 +68,16 @@ pub inline fn Fall.extract(self, plane: Cells) -> Cells {
 
 inline fn hop_down(plane: Cells, movers: Cells, distance: Level) -> Cells {
   (plane & ~movers) | ((plane & movers) >> distance)
+}
+
+// Undoes `extract`, as PDEP would: it lifts a packed plane's bits into the cells that were kept. No
+// column of the plane may be taller than the number of those.
+pub inline fn Fall.deposit(self, plane: Cells) -> Cells {
+  hop_up(hop_up(hop_up(plane, @by_four, 4), @by_two, 2), @by_one, 1)
+}
+
+inline fn hop_up(plane: Cells, movers: Cells, distance: Level) -> Cells {
+  (plane & ~(movers >> distance)) | ((plane <<% distance) & movers)
 }
 
 // Returns the cells that have an odd number of marks at or below them in their column.

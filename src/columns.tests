@@ -34,3 +34,8 @@ test "extraction agrees with the plain version" (plane: u64, kept: u64) {
 test "turning over keeps a cell in its column" (column: Column, level: Level) {
   expect upside_down(cell(column, level)) == cell(column, side - 1 - level)
 }
+
+test "deposit undoes extraction" (plane: u64, kept: u64) {
+  fall = Fall.of(kept)
+  expect fall.deposit(fall.extract(plane & kept)) == plane & kept
+}
