@@ -1,0 +1,31 @@
+import ./plain { Grid }
+
+test "every board found clears as often as was asked, and ends empty" (clears: Clears, salt: u64) {
+  found = search(Goal { clears }, 2, salt)
+  expect found.boards.size <= 2
+  for board in found.boards {
+    expect droppable(board, board.groups()) != 0
+    var grid = Grid.of(board)
+    for _ in 0..clears { expect grid.clear() }
+    expect grid.gems.all(gem => gem is none)
+  }
+}
+
+test "a dozen clears are found, with no board twice, and the salt decides which" {
+  goal = Goal { clears: 12 }
+  boards = search(goal, 20, 1).boards
+  expect not boards.is_empty() and Set.of(boards).size == boards.size
+  expect search(goal, 20, 1).boards == boards
+  expect search(goal, 20, 2).boards != boards
+}
+
+test "a brood keeps its cheapest nodes" (costs: List<u8>) {
+  var nodes = List<Node>()
+  for cost in costs { offer(edit nodes, Node { board: Board {}, cost }, 3) }
+  expect nodes.map(node => u8(node.cost)) == costs.sorted().first_items(3)
+}
+
+test "only a gem with nothing on it can be the player's" {
+  board = plain.board_of("G....... RR...... RR......")
+  expect droppable(board, board.groups()) == columns.cell(1, 1)
+}
