@@ -1,0 +1,42 @@
+import ./plain { Grid }
+import ./search { Clears }
+
+fn small_request(goal: Goal) -> Request {
+  Request { goal, needs_one_answer: false, beam_width: 3, tries: 2 }
+}
+
+// Checks all that's said of a puzzle, with the plain version alone.
+fn expect_true(puzzle: Puzzle, goal: Goal) {
+  grid = Grid.of(puzzle.start)
+  expect grid.is_at_rest()
+
+  outcome = grid.play(puzzle.trigger) else panic("the trigger isn't legal")
+  expect outcome.clears == goal.clears and outcome.flips == puzzle.cascade.flips
+  expect outcome.finish.gems.all(gem => gem is none)
+
+  answers =
+    plain.all_drops().count(drop => grid.play(drop) is some(it) and it.clears >= goal.clears)
+  expect puzzle.has_one_answer() == (answers == 1)
+}
+
+test "a composed puzzle is true in the plain version" (clears: Clears, seed: u64, is_unique: Bool) {
+  goal = Goal { clears }
+  var composer = Composer.new(Request { ..small_request(goal), needs_one_answer: is_unique }, seed)
+  puzzle = composer.next_puzzle() else return
+  expect_true(puzzle, goal)
+  expect puzzle.start.gravity == :down
+  expect puzzle.has_one_answer() or not is_unique
+}
+
+test "there's a puzzle of every length, up to a full board" {
+  goal = Goal { clears: each(1..17) }
+  var composer = Composer.new(Request { ..small_request(goal), beam_width: 30, tries: 20 }, 1)
+  expect_true(composer.next_puzzle() else panic("none was found"), goal)
+}
+
+test "no board is used twice, even when there are too few" {
+  request = Request { ..small_request(Goal { clears: 1 }), beam_width: 10, tries: 1 }
+  var composer = Composer.new(request, 1), starts = Set<Board>()
+  while composer.next_puzzle() is some(puzzle) { expect starts.add(puzzle.start) }
+  expect starts.size > 10
+}
