@@ -3,17 +3,35 @@ import cli
 import io
 import system
 import ./board { Board }
+import ./composer { Composer, Request, Tries }
 import ./drawing
 import ./puzzle { Puzzle }
 import ./report
+import ./search { BeamWidth, Clears, Goal }
 
 // Composes chain reactions for a falling-gem puzzle.
 data Options { command: Command }
 
 type Command =
+  | compose(Compose)              // build puzzles, and print each with its answer
   | solve(board: cli.FileOrDash)  // try every drop on a board, and show the longest cascade
 
+data Compose {
+  clears: Clears = 12,     // how many clears the trigger sets off
+  count: Count = 1,        // how many puzzles to print
+  unique: Bool,            // only print puzzles that have one answer
+  seed: u64?,              // repeat an earlier run
+  beam: BeamWidth = 2000,  // how many boards a search keeps after undoing each clear
+  tries: Tries = 20,       // how many searches to run for a puzzle before giving up
+}
+
+type Count = Int where it >= 1
+
 Options is cli.Cli { command as "COMMAND" }
+
+Compose is cli.Cli {
+  clears as "-c --clears N", count as "-n --count N", seed as "-s --seed N"
+}
 
 // The ways that a run can fail. Each one holds the message for the user.
 type Failure = not_found(Text) | bad_input(Text) | write_failed(Text)
@@ -38,6 +56,30 @@ fn print(text: Str) {
   }
 }
 
+fn compose(options: Compose) {
+  request = Request {
+    goal: Goal { clears: options.clears },
+    needs_one_answer: options.unique,
+    beam_width: options.beam,
+    tries: options.tries,
+  }
+
+  seed = options.seed else u64(Random.below(1_000_000_000))
+  var composer = Composer.new(request, seed), printed = 0
+  while printed < options.count and composer.next_puzzle() is some(puzzle) {
+    if printed > 0 { print("\n") }
+    printed += 1
+    print(report.describe("Puzzle {printed}", puzzle))
+  }
+
+  io.print_error("Checked {composer.candidates.with_commas()} candidates with --seed {seed}.")
+  if printed < options.count {
+    fail Failure.not_found(
+      "found {printed} of {options.count} puzzles; a larger --beam or --tries may find more"
+    )
+  }
+}
+
 fn solve(file: cli.FileOrDash) {
   puzzle = Puzzle.longest(read_board(file)) else fail Failure.not_found("no drop clears anything")
   print(report.describe("Longest cascade", puzzle))
@@ -45,6 +87,7 @@ fn solve(file: cli.FileOrDash) {
 
 fn run(options: Options) {
   match options.command {
+    :compose(settings) => compose(settings)
     :solve(file) => solve(file)
   }
 }

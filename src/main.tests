@@ -13,6 +13,45 @@ fn refusal(exit_code: Int, message: Str) -> CommandResult {
   CommandResult { exit_code, stderr: "cascade: {message}\n" }
 }
 
+test "compose prints puzzles, and solve agrees about the board that's printed" with scenarios {
+  with_tool(() => {
+    composed = run_command("compose --clears 6 --count 2 --unique --beam 10 --seed 1")
+    expect composed.exit_code == 0 and composed.stderr.ends_with("candidates with --seed 1.\n")
+    expect composed.stdout.starts_with("Puzzle 1: 6 clears, ")
+    expect composed.stdout.count(", one answer\n") == 2
+
+    (_, some(second)) = composed.stdout.cut_text("\n\nPuzzle 2") else panic("there are two")
+    solved = run_command("solve -", input: second.lines()[2..13].join("\n"))
+    expect solved == CommandResult { stdout: "Longest cascade{second}" }
+  })
+}
+
+test "the seed that's reported repeats the run" with scenarios {
+  with_tool(() => {
+    first = run_command("compose -c 3 --beam 5")
+    seed = first.stderr.words().last() else panic("there's a summary")
+    expect run_command("compose -c 3 --beam 5 --seed {seed.trim_suffix(".")}") == first
+  })
+}
+
+// There aren't a thousand ways to lay out three gems.
+test "compose prints what it found, and says so when that's too few" with scenarios {
+  with_tool(() => {
+    result = run_command("compose -c 1 -n 1000 --beam 1 --tries 1 --seed 1")
+    printed = result.stdout.count("Trigger")
+    expect result.exit_code == 1 and printed > 0
+    expect result.stderr.contains("cascade: found {printed} of 1000 puzzles")
+  })
+}
+
+test "a number that's out of range is refused" with scenarios {
+  option = each("-c 0", "-c 17", "-n 0", "--beam 0", "--tries 0", "--seed -1")
+  with_tool(() => {
+    result = run_command("compose {option}")
+    expect result.exit_code == 2 and result.stdout == ""
+  })
+}
+
 test "solve shows the longest cascade, from a file or standard input" with scenarios {
   with_tool(() => {
     solved = CommandResult { stdout: three_solved.utf8_lossy() }
