@@ -1,7 +1,7 @@
 // Turns the boards that searches find into puzzles, and picks the best.
 import parallel
 import random
-import ./board { Board, Drop }
+import ./board { Board, Drop, Gravity }
 import ./columns { side }
 import ./puzzle { Puzzle }
 import ./search { BeamWidth, Goal }
@@ -42,8 +42,9 @@ pub fn Composer.next_puzzle(edit self) -> Puzzle? {
 
 fn Composer.best_puzzle(self, boards: [Board]) -> Puzzle? {
   // Only the merits are kept, since a wide beam's puzzles would fill the memory.
-  openings =
-    boards.flat_map(board => openings_of(board)).filter(it => not @used_starts.has(it.start))
+  openings = boards
+    .flat_map(board => openings_of(board, @request.goal))
+    .filter(it => not @used_starts.has(it.start))
   merits = parallel.map(openings, opening => merit(opening.puzzle()))
   openings[try merits.find_max_by(merit => merit)].puzzle()
 }
@@ -58,14 +59,15 @@ fn Opening.puzzle(self) -> Puzzle {
 }
 
 // Takes back each gem that the player could have dropped to complete the board's group.
-fn openings_of(board: Board) -> List<Opening> {
+fn openings_of(board: Board, goal: Goal) -> List<Opening> {
+  // An empty finish is the same either way up, so the player can start with gravity pulling down.
+  gravity = if goal.finish.occupied() == 0 { Gravity.down } else { board.gravity }
+
   var openings = List<Opening>()
   columns.each_cell(search.droppable(board, board.groups()), cell => {
     (column, level) = (cell.trailing_zeros() / side, cell.trailing_zeros() % side)
     gem = board.gem_at(column, level) else panic("a group's cells hold gems")
-
-    // An empty finish is the same either way up, so the player can start with gravity pulling down.
-    start = Board { ..board.without(cell), gravity: :down }
+    start = Board { ..board.without(cell), gravity }
     openings.push(Opening { start, trigger: Drop { gem, column } })
   })
 

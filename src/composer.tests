@@ -12,7 +12,8 @@ fn expect_true(puzzle: Puzzle, goal: Goal) {
 
   outcome = grid.play(puzzle.trigger) else panic("the trigger isn't legal")
   expect outcome.clears == goal.clears and outcome.flips == puzzle.cascade.flips
-  expect outcome.finish.gems.all(gem => gem is none)
+  if goal.flips is some(flips) { expect outcome.flips == flips }
+  expect outcome.finish.gems == Grid.of(goal.finish).gems
 
   answers =
     plain.all_drops().count(drop => grid.play(drop) is some(it) and it.clears >= goal.clears)
@@ -26,6 +27,25 @@ test "a composed puzzle is true in the plain version" (clears: Clears, seed: u64
   expect_true(puzzle, goal)
   expect puzzle.start.gravity == :down
   expect puzzle.has_one_answer() or not is_unique
+}
+
+type Few = Int where 1 <= it <= 4
+
+test "a puzzle has the flips and the finish that were asked for" (
+  clears: Few,
+  flips: Few?,
+  seed: u32,
+) {
+  goal = Goal { clears, flips: flips.map(n => n - 1), finish: plain.resting_grid(seed).board() }
+  var composer = Composer.new(small_request(goal), seed)
+  if composer.next_puzzle() is some(puzzle) { expect_true(puzzle, goal) }
+}
+
+test "a dozen clears can have no flips or many, and can end on the ceiling" {
+  finish = each(Board {}, plain.board_of("R......R GB....BG").flipped())
+  goal = Goal { clears: 12, flips: each(0, 1, 5), finish }
+  var composer = Composer.new(Request { ..small_request(goal), beam_width: 30, tries: 20 }, 1)
+  expect_true(composer.next_puzzle() else panic("none was found"), goal)
 }
 
 test "there's a puzzle of every length, up to a full board" {

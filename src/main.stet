@@ -7,7 +7,7 @@ import ./composer { Composer, Request, Tries }
 import ./drawing
 import ./puzzle { Puzzle }
 import ./report
-import ./search { BeamWidth, Clears, Goal }
+import ./search { BeamWidth, Clears, Flips, Goal }
 
 // Composes chain reactions for a falling-gem puzzle.
 data Options { command: Command }
@@ -17,12 +17,14 @@ type Command =
   | solve(board: cli.FileOrDash)  // try every drop on a board, and show the longest cascade
 
 data Compose {
-  clears: Clears = 12,     // how many clears the trigger sets off
-  count: Count = 1,        // how many puzzles to print
-  unique: Bool,            // only print puzzles that have one answer
-  seed: u64?,              // repeat an earlier run
-  beam: BeamWidth = 2000,  // how many boards a search keeps after undoing each clear
-  tries: Tries = 20,       // how many searches to run for a puzzle before giving up
+  clears: Clears = 12,      // how many clears the trigger sets off
+  flips: Flips?,            // how many of those reverse gravity (any number by default)
+  finish: cli.FileOrDash?,  // the board that's left at the end (an empty one by default)
+  count: Count = 1,         // how many puzzles to print
+  unique: Bool,             // only print puzzles that have one answer
+  seed: u64?,               // repeat an earlier run
+  beam: BeamWidth = 2000,   // how many boards a search keeps after undoing each clear
+  tries: Tries = 20,        // how many searches to run for a puzzle before giving up
 }
 
 type Count = Int where it >= 1
@@ -30,7 +32,11 @@ type Count = Int where it >= 1
 Options is cli.Cli { command as "COMMAND" }
 
 Compose is cli.Cli {
-  clears as "-c --clears N", count as "-n --count N", seed as "-s --seed N"
+  clears as "-c --clears N",
+  flips as "-f --flips N",
+  finish as "--finish BOARD",
+  count as "-n --count N",
+  seed as "-s --seed N"
 }
 
 // The ways that a run can fail. Each one holds the message for the user.
@@ -56,9 +62,25 @@ fn print(text: Str) {
   }
 }
 
+fn read_goal(options: Compose) -> Goal {
+  finish = if options.finish is some(file) { read_board(file) } else { Board {} }
+  goal = Goal { clears: options.clears, flips: options.flips, finish }
+  if goal.clears > goal.most_clears() {
+    fail Failure.bad_input(
+      "the finish leaves room for {goal.most_clears().with_noun("clear", "clears")}"
+    )
+  }
+
+  if goal.flips is some(flips) and flips > goal.most_flips() {
+    fail Failure.bad_input("--flips can be at most {goal.most_flips()} with --clears {goal.clears}")
+  }
+
+  goal
+}
+
 fn compose(options: Compose) {
   request = Request {
-    goal: Goal { clears: options.clears },
+    goal: read_goal(options),
     needs_one_answer: options.unique,
     beam_width: options.beam,
     tries: options.tries,

@@ -44,6 +44,27 @@ test "compose prints what it found, and says so when that's too few" with scenar
   })
 }
 
+test "compose takes a number of flips and a finish" with scenarios {
+  with_tool(() => {
+    result = run_command("compose -c 3 --flips 1 --finish three --beam 10 --seed 1")
+    expect result.exit_code == 0 and result.stdout.starts_with("Puzzle 1: 3 clears, 1 flip, ")
+    expect result.stdout.lines().last_items(10)[..8] == three.utf8_lossy().lines()
+  })
+}
+
+test "a goal that can't be met is refused" with scenarios {
+  with_tool(() => {
+    expect run_command("compose -c 13 --finish three")
+      == refusal(2, "the finish leaves room for 12 clears")
+    expect run_command("compose -c 3 -f 3")
+      == refusal(2, "--flips can be at most 2 with --clears 3")
+    expect run_command("compose -c 3 -f 4 --finish three")
+      == refusal(2, "--flips can be at most 3 with --clears 3")
+    expect run_command("compose --finish -", input: "{empty_row.repeat(7)}RRRR....")
+      == refusal(2, "the board has a group that would clear")
+  })
+}
+
 test "a number that's out of range is refused" with scenarios {
   option = each("-c 0", "-c 17", "-n 0", "--beam 0", "--tries 0", "--seed -1")
   with_tool(() => {

@@ -9,15 +9,27 @@ pub const max_clears = side * side / undo.group_size
 pub type Clears = Int where 1 <= it <= max_clears
 pub type BeamWidth = Int where it >= 1
 
-// The cascade to look for.
-pub data Goal { clears: Clears }
+pub type Flips = Int where 0 <= it <= max_clears
+
+// The cascade to look for. With no number of flips, any will do. The finish is at rest.
+pub data Goal { clears: Clears, flips: Flips? = none, finish: Board = Board {} }
+
+// The most clears that have room on the board, beside the gems that are left at the finish.
+pub fn Goal.most_clears(self) -> Int { (side * side - @finish.gem_count()) / undo.group_size }
+
+pub fn Goal.most_flips(self) -> Int {
+  if may_flip_into(@finish) { @clears } else { @clears - 1 }
+}
+
+// A flip that leaves nothing to fall would be no show.
+fn may_flip_into(later: Board) -> Bool { later.occupied() != 0 }
 
 // Each of the boards has one group, which the player could have just completed, and whose cascade
 // meets the goal.
 pub data Found { boards: List<Board>, candidates: Int }
 
 // A board from which a cascade reaches the finish. A lower cost is more promising.
-data Node { board: Board, cost: Int }
+data Node { board: Board, flips: Int = 0, cost: Int = 0 }
 
 // The best boards that are one clear earlier than some node, in order of cost.
 data Brood { nodes: List<Node> = [], candidates: Int = 0 }
@@ -28,7 +40,7 @@ const min_brood_size = 3
 
 // Runs one search. Each salt leads to different boards, and always to the same ones.
 pub fn search(goal: Goal, beam_width: BeamWidth, salt: u64) -> Found {
-  var beam: List<Node> = [Node { board: Board {}, cost: 0 }], candidates = 0
+  var beam: List<Node> = [Node { board: goal.finish }], candidates = 0
   for undone in 1..=goal.clears {
     if beam.is_empty() { break }
     round = Round { goal, undone, salt, brood_size: max(min_brood_size, beam_width / beam.size) }
@@ -47,15 +59,23 @@ fn Round.expand(self, node: Node) -> Brood {
   is_last = @undone == @goal.clears
   var nodes = List<Node>(), candidates = 0
   for is_reversal in [false, true] {
-    // A flip that leaves nothing to fall would be no show.
-    if is_reversal and node.board.occupied() == 0 { continue }
+    flips = node.flips + Int(is_reversal)
+    if is_reversal and not may_flip_into(node.board) { continue }
+    if not @can_reach_goal(flips) { continue }
+    pace_cost = @pace_cost(flips)
     candidates += undo.each_earlier(node.board, is_reversal, earlier => {
       if is_last and droppable(earlier.board, earlier.group) == 0 { return }
-      offer(edit nodes, Node { board: earlier.board, cost: @cost(earlier.board) }, @brood_size)
+      cost = pace_cost + @board_cost(earlier.board)
+      offer(edit nodes, Node { board: earlier.board, flips, cost }, @brood_size)
     })
   }
 
   Brood { nodes, candidates }
+}
+
+fn Round.can_reach_goal(self, flips: Int) -> Bool {
+  wanted = @goal.flips else return true
+  flips <= wanted <= flips + @goal.clears - @undone
 }
 
 // Returns the group's gems that are last in their columns. Any of them could be the player's.
@@ -83,13 +103,22 @@ fn best_of(broods: [Brood], beam_width: BeamWidth) -> List<Node> {
   nodes
 }
 
+// The cost of one step in a board's skyline.
+const step_cost = 1 << 20
+
+// Spreads the wanted flips through the cascade. Being one flip off that pace costs 16 steps.
+fn Round.pace_cost(self, flips: Int) -> Int {
+  wanted = @goal.flips else return 0
+  16 * step_cost * (flips * @goal.clears - wanted * @undone).abs() / @goal.clears
+}
+
 // A level skyline leaves room for later groups in every column. The noise is worth up to 16 steps
 // in the skyline, which keeps the boards varied.
-inline fn Round.cost(self, board: Board) -> Int {
+inline fn Round.board_cost(self, board: Board) -> Int {
   occupied = board.occupied()
   skyline_steps = ((occupied ^ (occupied >> side)) <<% side).count_ones()
   noise = mix(mix(mix(@salt ^ board.ones) ^ board.twos) ^ board.fours)
-  (skyline_steps << 20) + Int(noise >> 40)
+  step_cost * skyline_steps + Int(noise % (16 * step_cost))
 }
 
 // The factor is 2^64 over the golden ratio.

@@ -1,0 +1,8 @@
+. . . . . . . .
+. . . . . . . .
+. . . . . . . .
+. . . . . . . .
+. . . . . . . .
+. . . . . . . .
+. . Y . . Y . .
+. . R G G R . .
