@@ -102,7 +102,8 @@ pub inline fn Board.flipped(self) -> Board {
   Board { ..@map_planes(columns.upside_down), gravity: @gravity.reversed() }.settled()
 }
 
-inline fn Board.settled(self) -> Board {
+// Lets the gems fall.
+pub inline fn Board.settled(self) -> Board {
   fall = Fall.of(@occupied())
   @map_planes(plane => fall.extract(plane))
 }

@@ -32,8 +32,10 @@ pub inline fn raise(cells: Cells, distance: Level) -> Cells {
   (cells <<% distance) & ~(floor * ((u64(1) << distance) - 1))
 }
 
-// Returns whether every cell rests on the floor or on another of the cells.
-pub inline fn is_packed(cells: Cells) -> Bool { cells & ~(raise(cells, 1) | floor) == 0 }
+// Returns the cells that rest neither on the floor nor on another of the cells.
+pub inline fn floating(cells: Cells) -> Cells { cells & ~(raise(cells, 1) | floor) }
+
+pub inline fn is_packed(cells: Cells) -> Bool { floating(cells) == 0 }
 
 // Swaps the floor and the ceiling.
 pub inline fn upside_down(cells: Cells) -> Cells { cells.reverse_bits().swap_bytes() }

@@ -7,7 +7,7 @@ fn earlier_boards(later: Board, is_reversal: Bool) -> List<Earlier> {
   found
 }
 
-// Tries every placement in every color, with no sieve.
+// Tries every placement in every color, with no sieve and no batches.
 fn unsieved_boards(later: Board, is_reversal: Bool) -> List<Earlier> {
   base = if is_reversal { later.flipped() } else { later }
   var found = List<Earlier>()
@@ -35,11 +35,15 @@ test "on an empty board, a group has to lie on the floor" {
   expect earlier_boards(Board {}, true).size == placements
 }
 
-test "the sieve drops no board that would pass the forward check" (seed: u32, is_reversal: Bool) {
+test "the vector code finds just the boards that play forward one at a time" (
+  seed: u32,
+  is_reversal: Bool,
+) {
   var grid = plain.random_grid(seed)
   grid.fall()
   later = if seed % 2 == 0 { grid.board() } else { plain.resting_grid(seed).board() }
-  expect earlier_boards(later, is_reversal) == unsieved_boards(later, is_reversal)
+  (found, expected) = (earlier_boards(later, is_reversal), unsieved_boards(later, is_reversal))
+  expect found.size == expected.size and Set.of(found) == Set.of(expected)
 }
 
 test "undone clears play forward in the plain version" (seed: u32, reversals: [Bool; 4]) {
