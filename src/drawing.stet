@@ -1,4 +1,4 @@
-// Boards as text. Whatever is drawn without marks can be read back.
+// Boards as text. Whatever is drawn in plain ink and without marks can be read back.
 import ./board { Board, Gem, Gravity }
 import ./columns { Cells, Level, side }
 
@@ -13,9 +13,11 @@ pub const height = side + 3
 // Some gems, and the symbol to draw in place of their letters.
 pub data Marks { cells: Cells = 0, symbol: Char = '*' }
 
+pub type Ink = plain | colored
+
 // Returns the rows between two edges, and then the columns' numbers. The edge that gravity pulls
 // toward is a double line.
-pub fn draw(board: Board, marks: Marks = Marks {}) -> List<Text> {
+pub fn draw(board: Board, marks: Marks = Marks {}, ink: Ink = :plain) -> List<Text> {
   (top, bottom) = match board.gravity {
     :down => (open_line, floor_line)
     :up => (floor_line, open_line)
@@ -23,7 +25,7 @@ pub fn draw(board: Board, marks: Marks = Marks {}) -> List<Text> {
 
   var lines: List<Text> = [top]
   for row in 0..side {
-    lines.push(draw_level(board, level_of(row, board.gravity), marks))
+    lines.push(draw_level(board, level_of(row, board.gravity), marks, ink))
   }
 
   lines.push(bottom)
@@ -31,13 +33,29 @@ pub fn draw(board: Board, marks: Marks = Marks {}) -> List<Text> {
   lines
 }
 
-fn draw_level(board: Board, level: Level, marks: Marks) -> Text {
+fn draw_level(board: Board, level: Level, marks: Marks, ink: Ink) -> Text {
   List
     .filled_by(side, column => {
       gem = board.gem_at(column, level) else return "."
-      "{if marks.cells & columns.cell(column, level) != 0 { marks.symbol } else { gem.letter }}"
+      is_marked = marks.cells & columns.cell(column, level) != 0
+      draw_gem(gem, if is_marked { marks.symbol } else { none }, ink)
     })
     .join(" ")
+}
+
+// In color, a mark is drawn in reverse video, so that the whole group lights up.
+fn draw_gem(gem: Gem, mark: Char?, ink: Ink) -> Text {
+  symbol = mark else gem.letter
+  if ink is :plain { return "{symbol}" }
+  "\u{1b}[{if mark is none { 1 } else { 7 }};{ansi_color(gem)}m{symbol}\u{1b}[0m"
+}
+
+table ansi_color(gem: Gem) -> Int {
+  :red    => 31
+  :yellow => 33
+  :green  => 32
+  :blue   => 94
+  :purple => 35
 }
 
 // Rows count from the top of the screen.

@@ -2,15 +2,21 @@
 import cli
 import io
 import system
+import terminal
 import ./board { Board }
 import ./composer { Composer, Request, Tries }
-import ./drawing
+import ./drawing { Ink }
 import ./puzzle { Puzzle }
 import ./report
 import ./search { BeamWidth, Clears, Flips, Goal }
 
 // Composes chain reactions for a falling-gem puzzle.
-data Options { command: Command }
+data Options {
+  color: When = :auto,  // when to draw gems in color
+  command: Command,
+}
+
+type When = auto | always | off
 
 type Command =
   | compose(Compose)              // build puzzles, and print each with its answer
@@ -29,7 +35,7 @@ data Compose {
 
 type Count = Int where it >= 1
 
-Options is cli.Cli { command as "COMMAND" }
+Options is cli.Cli { color as "--color", command as "COMMAND" }
 
 Compose is cli.Cli {
   clears as "-c --clears N",
@@ -78,7 +84,7 @@ fn read_goal(options: Compose) -> Goal {
   goal
 }
 
-fn compose(options: Compose) {
+fn compose(options: Compose, ink: Ink) {
   request = Request {
     goal: read_goal(options),
     needs_one_answer: options.unique,
@@ -91,7 +97,7 @@ fn compose(options: Compose) {
   while printed < options.count and composer.next_puzzle() is some(puzzle) {
     if printed > 0 { print("\n") }
     printed += 1
-    print(report.describe("Puzzle {printed}", puzzle))
+    print(report.describe("Puzzle {printed}", puzzle, ink))
   }
 
   io.print_error("Checked {composer.candidates.with_commas()} candidates with --seed {seed}.")
@@ -102,15 +108,24 @@ fn compose(options: Compose) {
   }
 }
 
-fn solve(file: cli.FileOrDash) {
+fn solve(file: cli.FileOrDash, ink: Ink) {
   puzzle = Puzzle.longest(read_board(file)) else fail Failure.not_found("no drop clears anything")
-  print(report.describe("Longest cascade", puzzle))
+  print(report.describe("Longest cascade", puzzle, ink))
+}
+
+fn choose_ink(color: When) -> Ink {
+  match color {
+    :auto => if terminal.palette(:output) is :plain | :no_color { :plain } else { :colored }
+    :always => :colored
+    :off => :plain
+  }
 }
 
 fn run(options: Options) {
+  ink = choose_ink(options.color)
   match options.command {
-    :compose(settings) => compose(settings)
-    :solve(file) => solve(file)
+    :compose(settings) => compose(settings, ink)
+    :solve(file) => solve(file, ink)
   }
 }
 

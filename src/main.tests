@@ -81,6 +81,18 @@ test "solve shows the longest cascade, from a file or standard input" with scena
   })
 }
 
+test "color adds escapes, and changes nothing else" with scenarios {
+  with_tool(() => {
+    colored = run_command("solve three --color always").stdout
+    expect colored.contains("\u{1b}[1;31mR\u{1b}[0m") and colored.contains("\u{1b}[7;35m*\u{1b}[0m")
+
+    pieces = colored.split(0x1b).list()
+    stripped = "{pieces[0]}{pieces[1..].filter_map(piece => piece.cut('m').1).join("")}"
+    expect stripped == three_solved.utf8_lossy()
+    expect run_command("solve three --color off").stdout == stripped
+  })
+}
+
 test "solve says what's wrong with a board" with scenarios {
   with_tool(() => {
     expect run_command("solve x") == refusal(2, "\"x\": no such file or folder")

@@ -1,7 +1,7 @@
 // A puzzle as it's printed: the board, the trigger and the answer, a frame at a time.
 import ./board { Board, Drop, Gem }
 import ./columns { Cells }
-import ./drawing { Marks }
+import ./drawing { Ink, Marks }
 import ./puzzle { Puzzle }
 
 // Four frames fit side by side in 80 columns.
@@ -10,15 +10,15 @@ const gutter = 5
 
 data Frame { caption: Text, board: Board, marks: Marks = Marks {} }
 
-pub fn describe(title: Str, puzzle: Puzzle) -> Text {
+pub fn describe(title: Str, puzzle: Puzzle, ink: Ink) -> Text {
   clears = puzzle.cascade.clears.with_noun("clear", "clears")
   flips = puzzle.cascade.flips.with_noun("flip", "flips")
   answers = if puzzle.has_one_answer() { "one answer" } else { "several answers" }
 
   var text = "{title}: {clears}, {flips}, {answers}\n\n"
-  for line in drawing.draw(puzzle.start) { text.add("{line}\n") }
+  for line in drawing.draw(puzzle.start, ink: ink) { text.add("{line}\n") }
   text.add("\nTrigger: {drop_text(puzzle.trigger)}\n{other_drops_text(puzzle)}")
-  for row in frames(puzzle).chunks(frames_per_row) { text.add("\n{side_by_side(row)}") }
+  for row in frames(puzzle).chunks(frames_per_row) { text.add("\n{side_by_side(row, ink)}") }
   text
 }
 
@@ -60,9 +60,9 @@ fn clear_text(board: Board, vanishing: Cells) -> Text {
   if board.is_reversal(vanishing) { "{colors}, flip" } else { colors }
 }
 
-fn side_by_side(row: [Frame]) -> Text {
+fn side_by_side(row: [Frame], ink: Ink) -> Text {
   captions = row.map(frame => frame.caption.pad_end(drawing.width + gutter)).join("")
-  pictures = row.map(frame => drawing.draw(frame.board, frame.marks))
+  pictures = row.map(frame => drawing.draw(frame.board, frame.marks, ink))
   var text = "{captions.trim_end()}\n"
   for line in 0..drawing.height {
     text.add("{pictures.map(picture => picture[line]).join(" ".repeat(gutter))}\n")

@@ -2,7 +2,7 @@ import ./plain { Grid, board_of }
 
 test "other answers are listed, and the puzzle isn't marked as having one" {
   puzzle = Puzzle.longest(board_of(".GBG.... .RRR....")) else panic("it's a puzzle")
-  text = describe("Puzzle", puzzle)
+  text = describe("Puzzle", puzzle, :plain)
   expect text.starts_with("Puzzle: 1 clear, 0 flips, several answers\n")
   expect text.contains("Trigger: red in column 1\n")
   expect text.contains("Also an answer: red in column 5, 1 clear\n")
