@@ -28,16 +28,28 @@ pub fn Composer.new(request: Request, seed: u64) -> Composer {
 
 // Returns a puzzle whose board hasn't been used yet, or none if no search finds one.
 pub fn Composer.next_puzzle(edit self) -> Puzzle? {
+  claim if result is some(puzzle) { meets(puzzle, (old @request).goal) }
+  claim if result is some(puzzle) and (old @request).needs_one_answer { puzzle.has_one_answer() }
+
   for _ in 0..@request.tries {
     found = search.search(@request.goal, @request.beam_width, @rng.next())
     @candidates += found.candidates
     best = @best_puzzle(found.boards) else continue
+    if not meets(best, @request.goal) { panic("the undone clears didn't play forward") }
     if @request.needs_one_answer and not best.has_one_answer() { continue }
     @used_starts.add(best.start)
     return best
   }
 
   none
+}
+
+// An empty finish is the same either way up.
+fn meets(puzzle: Puzzle, goal: Goal) -> Bool {
+  cascade = puzzle.cascade
+  cascade.clears == goal.clears
+    and (goal.flips is none or goal.flips == cascade.flips)
+    and (cascade.finish == goal.finish or cascade.finish.occupied() | goal.finish.occupied() == 0)
 }
 
 fn Composer.best_puzzle(self, boards: [Board]) -> Puzzle? {

@@ -14,6 +14,7 @@ fn expect_true(puzzle: Puzzle, goal: Goal) {
   expect outcome.clears == goal.clears and outcome.flips == puzzle.cascade.flips
   if goal.flips is some(flips) { expect outcome.flips == flips }
   expect outcome.finish.gems == Grid.of(goal.finish).gems
+  expect goal.finish.gem_count() == 0 or outcome.finish.gravity == goal.finish.gravity
 
   answers =
     plain.all_drops().count(drop => grid.play(drop) is some(it) and it.clears >= goal.clears)
@@ -46,6 +47,15 @@ test "a dozen clears can have no flips or many, and can end on the ceiling" {
   goal = Goal { clears: 12, flips: each(0, 1, 5), finish }
   var composer = Composer.new(Request { ..small_request(goal), beam_width: 30, tries: 20 }, 1)
   expect_true(composer.next_puzzle() else panic("none was found"), goal)
+}
+
+test "the last check refuses the wrong clears, flips or finish" {
+  puzzle = Puzzle.longest(plain.board_of("R.RRG...")) else panic("it's a puzzle")
+  goal = Goal { clears: 1, flips: 0, finish: plain.board_of("....G...") }
+  expect meets(puzzle, goal)
+  expect not meets(puzzle, Goal { ..goal, clears: 2 })
+  expect not meets(puzzle, Goal { ..goal, flips: 1 })
+  expect not meets(puzzle, Goal { ..goal, finish: each(Board {}, goal.finish.flipped()) })
 }
 
 test "there's a puzzle of every length, up to a full board" {

@@ -12,9 +12,27 @@ pub type Puzzle {
   pub readonly cascade: Cascade,
   pub readonly others: List<Trial>,  // Every legal drop but the trigger.
 }
+  claim @start.is_at_rest()
+  claim @start.play(@trigger) == @cascade and @cascade.clears > 0
+
+  // Each of the others is true, and none is missing.
+  claim every trial in @others { trial.drop != @trigger and is_true(@start, trial) }
+  claim every drop: Drop { drop == @trigger or is_covered(@start, drop, @others) }
+
+spec fn is_true(start: Board, trial: Trial) -> Bool {
+  start.play(trial.drop) is some(cascade) and cascade.clears == trial.clears
+}
+
+spec fn is_covered(start: Board, drop: Drop, trials: [Trial]) -> Bool {
+  start.play(drop) is none or any trial in trials { trial.drop == drop }
+}
 
 // Returns none if the board isn't at rest, or if the trigger isn't legal or clears nothing.
 pub fn Puzzle.of(start: Board, trigger: Drop) -> Puzzle? {
+  claim (result is not none)
+    == (start.is_at_rest() and start.play(trigger) is some(it) and it.clears > 0)
+  claim if result is some(puzzle) { puzzle.start == start and puzzle.trigger == trigger }
+
   if not start.is_at_rest() { return none }
   cascade = try start.play(trigger)
   if cascade.clears == 0 { return none }
@@ -33,7 +51,13 @@ pub fn Puzzle.other_answers(self) -> List<Trial> {
   @others.filter(trial => trial.clears >= @cascade.clears)
 }
 
-pub fn Puzzle.has_one_answer(self) -> Bool { @others.all(trial => trial.clears < @cascade.clears) }
+pub fn Puzzle.has_one_answer(self) -> Bool {
+  claim result == every drop: Drop {
+    if drop != @trigger and @start.play(drop) is some(other) { other.clears < @cascade.clears }
+  }
+
+  @others.all(trial => trial.clears < @cascade.clears)
+}
 
 // Counts the drops that start a cascade but fall short.
 pub fn Puzzle.decoy_count(self) -> Int {
@@ -41,9 +65,20 @@ pub fn Puzzle.decoy_count(self) -> Int {
 }
 
 fn try_every_drop(start: Board) -> List<Trial> {
+  claim every trial in result { is_true(start, trial) }
+  claim every drop: Drop { is_covered(start, drop, result) }
+
   var trials = List<Trial>()
   for column in 0..side {
-    for gem in Gem.all {
+    invariant every tried: Drop { tried.column >= column or is_covered(start, tried, trials) }
+
+    for at, gem in Gem.all {
+      invariant every tried: Drop {
+        tried.column > column
+          or (tried.column == column and Int(tried.gem) >= at)
+          or is_covered(start, tried, trials)
+      }
+
       drop = Drop { gem, column }
       if start.play(drop) is some(cascade) { trials.push(Trial { drop, clears: cascade.clears }) }
     }
