@@ -45,3 +45,23 @@ test "a drop agrees with the plain version" (seed: u32, drop: Drop) {
   expect grid.board().play(drop).map(it => (it.clears, it.flips, Grid.of(it.finish)))
     == grid.play(drop).map(it => (it.clears, it.flips, it.finish))
 }
+
+// Every shape of four fits in this window, one way round or the other.
+test "every pattern in a 3 by 4 corner has the plain version's groups" {
+  set_time_limit(120s)
+
+  (width, height) = each((3, 4), (4, 3))
+  (left, top) = each((0, 0), (8 - width, 8 - height))
+  for pattern in 0..1 << 12 {
+    var grid = Grid { gems: List.filled(64, none), gravity: :down }
+    for i in 0..12 {
+      if (pattern >> i) & 1 == 1 {
+        grid.gems[8 * (top + i / width) + left + i % width] = Gem.blue
+      }
+    }
+
+    board = grid.board()
+    for at in grid.vanishing() { grid.gems[at] = none }
+    expect board.without(board.groups()) == grid.board()
+  }
+}

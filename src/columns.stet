@@ -35,10 +35,22 @@ pub inline fn raise(cells: Cells, distance: Level) -> Cells {
 // Returns the cells that rest neither on the floor nor on another of the cells.
 pub inline fn floating(cells: Cells) -> Cells { cells & ~(raise(cells, 1) | floor) }
 
-pub inline fn is_packed(cells: Cells) -> Bool { floating(cells) == 0 }
+pub inline fn is_packed(cells: Cells) -> Bool {
+  claim result == every bit in 0..64 {
+    bit % side == 0 or not has(cells, bit) or has(cells, bit - 1)
+  } by bits
+
+  floating(cells) == 0
+}
 
 // Swaps the floor and the ceiling.
-pub inline fn upside_down(cells: Cells) -> Cells { cells.reverse_bits().swap_bytes() }
+pub inline fn upside_down(cells: Cells) -> Cells {
+  claim every bit in 0..64 {
+    has(result, bit) == has(cells, bit - bit % side + 7 - bit % side)
+  } by bits
+
+  cells.reverse_bits().swap_bytes()
+}
 
 // How a set of cells falls to the floor. It's worked out once, and then used on each bit plane.
 //
@@ -88,3 +100,32 @@ inline fn running_parity(marks: Cells) -> Cells {
   fours = pairs ^ raise(pairs, 2)
   fours ^ raise(fours, 4)
 }
+
+// Gravity, a cell at a time: each kept cell moves down by the number of gaps below it, and nothing
+// else appears. So no gem is lost, added or reordered, and none changes column.
+pub proof fn extraction_is_falling(plane: Cells, kept: Cells) {
+  claim every column in 0..8 {
+    byte_at(Fall.of(kept).extract(plane & kept), column)
+      == fallen(byte_at(plane & kept, column), byte_at(kept, column))
+  } by bits
+}
+
+spec fn fallen(plane: Cells, kept: Cells) -> Cells {
+  landing(plane, kept, 0)
+    | landing(plane, kept, 1)
+    | landing(plane, kept, 2)
+    | landing(plane, kept, 3)
+    | landing(plane, kept, 4)
+    | landing(plane, kept, 5)
+    | landing(plane, kept, 6)
+    | landing(plane, kept, 7)
+}
+
+spec fn landing(plane: Cells, kept: Cells, level: Level) -> Cells {
+  gaps_below = (~kept & ((u64(1) << level) - 1)).count_ones()
+  (plane & (u64(1) << level)) >> gaps_below
+}
+
+spec fn has(cells: Cells, bit: Int) -> Bool { 0 <= bit < 64 and (cells >> bit) & 1 == 1 }
+
+spec fn byte_at(cells: Cells, column: Column) -> Cells { (cells >> (side * column)) & 0xff }
