@@ -13,4 +13,13 @@ SPEC.md leaves the game itself open. These are the readings that the program tak
 3. A puzzle is marked as having one answer only after every other legal drop has been tried, and has fallen short.
 4. The frames show what really happens: only groups vanish, and falling never loses, adds or reorders a gem.
 5. A composed puzzle is the one that I asked for, or I'm told that none was found.
-6. The same seed and options give me the same puzzles, on any machine.
+6. The same seed and options give me the same puzzles, on any number of cores.
+
+## Other rules
+- Every clear in a composed puzzle is one group of exactly four gems. `solve` handles larger groups, and several at once.
+- With an empty finish, a puzzle starts with gravity pulling down, and its last clear is never a flip. With any other finish, it starts whichever way its flips lead back to.
+- When gravity pulls up, a dropped gem comes in from the bottom.
+- A clear flips gravity once, however many purple groups are in it.
+- Among a search's puzzles, the one that's printed has one answer if any does, and then the most drops that set off a shorter cascade.
+- If drops tie in `solve`, the trigger is the leftmost, and the rest are listed as other answers.
+- If too few puzzles are found, those that were found are still printed.
