@@ -1,4 +1,5 @@
 import ./plain { Grid }
+import ./plain_search
 import ./search { Clears }
 
 fn small_request(goal: Goal) -> Request {
@@ -69,4 +70,11 @@ test "no board is used twice, even when there are too few" {
   var composer = Composer.new(request, 1), starts = Set<Board>()
   while composer.next_puzzle() is some(puzzle) { expect starts.add(puzzle.start) }
   expect starts.size > 10
+}
+
+test "a seed gives the plain version's puzzles" (clears: Few, seed: u64, is_unique: Bool) {
+  request = Request { ..small_request(Goal { clears }), needs_one_answer: is_unique }
+  var composer = Composer.new(request, seed), puzzles = List<Puzzle>()
+  while puzzles.size < 3 and composer.next_puzzle() is some(puzzle) { puzzles.push(puzzle) }
+  expect (puzzles, composer.candidates) == plain_search.compose(request, seed, 3)
 }

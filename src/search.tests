@@ -1,4 +1,5 @@
 import ./plain { Grid }
+import ./plain_search
 
 test "every board found clears as often as was asked, and ends empty" (clears: Clears, salt: u64) {
   found = search(Goal { clears }, 2, salt)
@@ -28,4 +29,18 @@ test "a brood keeps its cheapest nodes" (costs: List<u8>) {
 test "only a gem with nothing on it can be the player's" {
   board = plain.board_of("G....... RR...... RR......")
   expect droppable(board, board.groups()) == columns.cell(1, 1)
+}
+
+type Few = Int where 1 <= it <= 5
+
+test "a search finds the plain version's boards, in its order" (
+  clears: Few,
+  flips: Few?,
+  finish_seed: u32?,
+  beam_width: Few,
+  salt: u64,
+) {
+  finish = finish_seed.map(seed => plain.resting_grid(seed).board()) else Board {}
+  goal = Goal { clears, flips: flips.map(n => n - 1), finish }
+  expect search(goal, beam_width, salt) == plain_search.beam_search(goal, beam_width, salt)
 }
