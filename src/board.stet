@@ -68,7 +68,7 @@ inline fn spread(gem: Gem, digit: Int) -> Cells {
 // core: a gem with three links, or two linked gems that each have two. Every gem of such a group is
 // in a core or linked to one, so a flood of one step from the cores covers it.
 pub inline fn Board.groups(self) -> Cells {
-  above = @links(1) & ~ceiling
+  above = @links_up()
   right = @links(side)
   below = above <<% 1
   left = right <<% side
@@ -80,11 +80,13 @@ pub inline fn Board.groups(self) -> Cells {
 }
 
 // Returns the gems that have the same color as the one that's `distance` bits higher.
-inline fn Board.links(self, distance: Int) -> Cells {
-  require 1 <= distance <= side
+pub inline fn Board.links(self, distance: Int) -> Cells {
+  require 1 <= distance < 2 * side
 
   @occupied() & ~@map_planes(plane => plane ^ (plane >> distance)).occupied()
 }
+
+pub inline fn Board.links_up(self) -> Cells { @links(1) & ~ceiling }
 
 // `above` and `right` are the gems that have a link in that direction.
 inline fn linked_to(cells: Cells, above: Cells, right: Cells) -> Cells {

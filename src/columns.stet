@@ -32,6 +32,44 @@ pub inline fn raise(cells: Cells, distance: Level) -> Cells {
   (cells <<% distance) & ~(floor * ((u64(1) << distance) - 1))
 }
 
+// Moves every cell toward the floor. Those that pass it are lost.
+pub inline fn lower(cells: Cells, distance: Level) -> Cells {
+  (cells >> distance) & (floor * (u64(0xff) >> distance))
+}
+
+// Moves every cell to a higher bit, or to a lower one if `bits` is negative, even past the end of
+// its column.
+pub inline fn shift(cells: Cells, bits: Int) -> Cells {
+  if bits >= 0 { cells <<% bits } else { cells >> -bits }
+}
+
+pub inline fn at_or_below(cells: Cells) -> Cells {
+  pairs = cells | lower(cells, 1)
+  fours = pairs | lower(pairs, 2)
+  fours | lower(fours, 4)
+}
+
+// The ceiling stops each column's borrow.
+pub inline fn at_or_above(cells: Cells) -> Cells {
+  capped = cells | ceiling
+  cells | ~(capped ^ (capped -% floor))
+}
+
+// Returns the columns that stand on some cells of the floor.
+pub inline fn whole_columns(feet: Cells) -> Cells { (feet <<% side) -% feet }
+
+// Returns the first column that has any of the cells, and all the columns after it.
+pub inline fn from_first_column(cells: Cells) -> Cells {
+  whole_columns(((cells | (0 -% cells)) >> 7) & floor)
+}
+
+// Returns the last column that has any of the cells, and all the columns before it.
+pub inline fn up_to_last_column(cells: Cells) -> Cells {
+  pairs = cells | (cells >> side)
+  fours = pairs | (pairs >> (2 * side))
+  whole_columns((at_or_above(fours | (fours >> (4 * side))) >> 7) & floor)
+}
+
 // Returns the cells that rest neither on the floor nor on another of the cells.
 pub inline fn floating(cells: Cells) -> Cells { cells & ~(raise(cells, 1) | floor) }
 
