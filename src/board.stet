@@ -33,7 +33,8 @@ pub inline fn Board.occupied(self) -> Cells { @ones | @twos | @fours }
 pub fn Board.gem_count(self) -> Int { @occupied().count_ones() }
 
 pub inline fn Board.cells_of(self, gem: Gem) -> Cells {
-  ~((@ones ^ spread(gem, 1)) | (@twos ^ spread(gem, 2)) | (@fours ^ spread(gem, 4)))
+  code = u64(gem.code)
+  ~((@ones ^ spread(code, 1)) | (@twos ^ spread(code, 2)) | (@fours ^ spread(code, 4)))
 }
 
 pub fn Board.gem_at(self, column: Column, level: Level) -> Gem? {
@@ -42,10 +43,14 @@ pub fn Board.gem_at(self, column: Column, level: Level) -> Gem? {
 
 // Puts a gem in each of the cells, which have to be empty.
 pub inline fn Board.with_gems(self, gem: Gem, cells: Cells) -> Board {
+  @with_code(u64(gem.code), cells)
+}
+
+pub inline fn Board.with_code(self, code: u64, cells: Cells) -> Board {
   Board {
-    ones: @ones | (cells & spread(gem, 1)),
-    twos: @twos | (cells & spread(gem, 2)),
-    fours: @fours | (cells & spread(gem, 4)),
+    ones: @ones | (cells & spread(code, 1)),
+    twos: @twos | (cells & spread(code, 2)),
+    fours: @fours | (cells & spread(code, 4)),
     gravity: @gravity,
   }
 }
@@ -57,9 +62,9 @@ pub inline fn Board.map_planes(self, change: fn(Cells) -> Cells) -> Board {
   Board { ones: change(@ones), twos: change(@twos), fours: change(@fours), gravity: @gravity }
 }
 
-// Returns every cell if the gem's code has the digit, and otherwise none.
-inline fn spread(gem: Gem, digit: Int) -> Cells {
-  if gem.code & digit != 0 { ~u64(0) } else { 0 }
+// Returns every cell if the code has the digit, and otherwise none.
+inline fn spread(code: u64, digit: u64) -> Cells {
+  if code & digit != 0 { ~u64(0) } else { 0 }
 }
 
 // Returns the gems that are in a group of four or more, in all colors at once and with no loop.

@@ -70,6 +70,18 @@ pub inline fn up_to_last_column(cells: Cells) -> Cells {
   whole_columns((at_or_above(fours | (fours >> (4 * side))) >> 7) & floor)
 }
 
+// Returns the cells that touch any of the cells.
+pub inline fn around(cells: Cells) -> Cells {
+  raise(cells, 1) | lower(cells, 1) | (cells <<% side) | (cells >> side)
+}
+
+// Counts each column's cells, in that column's byte.
+pub inline fn heights(cells: Cells) -> u64 {
+  pairs = cells -% ((cells >> 1) & (0x55 * floor))
+  fours = (pairs & (0x33 * floor)) +% ((pairs >> 2) & (0x33 * floor))
+  (fours +% (fours >> 4)) & (0x0f * floor)
+}
+
 // Returns the cells that rest neither on the floor nor on another of the cells.
 pub inline fn floating(cells: Cells) -> Cells { cells & ~(raise(cells, 1) | floor) }
 

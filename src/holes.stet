@@ -8,7 +8,7 @@
 import cpu/simd512
 import ./board { Board }
 import ./columns { Cells, ceiling, floor, lower, raise, shift, side }
-import ./rows { Boards, lane_count }
+import ./rows { Boards, Row, lane_count }
 import ./shapes { Shape, each_shape, shape_count }
 
 // The anchors of each shape on each of eight boards, at `lane_count * shape + lane`.
@@ -16,6 +16,21 @@ pub type Anchors = [Cells; lane_count * shape_count]
 
 // The boards have no floating gems.
 pub simd fn find(bases: Boards, edit anchors: Anchors) {
+  simd512.enable()
+  var groups: Row = [0; lane_count], most_gems = 0
+  for lane in 0..lane_count {
+    groups[lane] = bases.get(lane).groups()
+    most_gems = max(most_gems, groups[lane].count_ones())
+  }
+
+  if most_gems <= shapes.group_size {
+    find_breaking(bases, groups, edit anchors)
+  } else {
+    find_in_any(bases, edit anchors)
+  }
+}
+
+simd fn find_in_any(bases: Boards, edit anchors: Anchors) {
   simd512.enable()
   for lane in 0..lane_count {
     base = bases.get(lane)
@@ -26,12 +41,12 @@ pub simd fn find(bases: Boards, edit anchors: Anchors) {
   }
 }
 
-// A quicker `find`, for boards that have at most four gems in groups.
-pub simd fn find_breaking(bases: Boards, edit anchors: Anchors) {
+// If a board's only group has four gems, a hole that lifts any of them has no group under it.
+simd fn find_breaking(bases: Boards, groups: Row, edit anchors: Anchors) {
   simd512.enable()
   for lane in 0..lane_count {
     base = bases.get(lane)
-    group = base.groups()
+    group = groups[lane]
     breaking = if group == 0 { ~u64(0) } else { columns.at_or_below(group) }
     each_shape((index, shape) => {
       anchors[lane_count * index + lane] = liftable(base, shape) & cutting(shape, breaking)

@@ -1,3 +1,4 @@
+import arrays
 import random
 import ./plain
 import ./plain_search
@@ -15,8 +16,8 @@ fn expect_plain_holes(boards: [Board]) {
   for row in boards.chunks(lane_count) {
     var bases = Boards {}, anchors: Anchors = [0; lane_count * shape_count], breaking = copy anchors
     for lane, base in row { bases.set(lane, base) }
-    find(bases, edit anchors)
-    find_breaking(bases, edit breaking)
+    find_in_any(bases, edit anchors)
+    find_breaking(bases, arrays.filled_by(lane => bases.get(lane).groups()), edit breaking)
     for lane, base in row {
       expected = plain_search.holes_in(base).map(hole => hole.cells).sorted()
       expect holes_of(anchors, lane) == expected

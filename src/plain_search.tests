@@ -4,6 +4,7 @@ import random
 import ./board { Board, Drop, Gem, Gravity }
 import ./columns { Cells, Fall, ceiling, floor }
 import ./composer { Request }
+import ./costs { Noise }
 import ./puzzle { Puzzle }
 import ./search { Found, Goal }
 
@@ -63,7 +64,7 @@ pub fn earlier(later: Board, is_reversal: Bool) -> Found {
 
 data Node { board: Board, flips: Int = 0, cost: Int = 0 }
 
-pub fn beam_search(goal: Goal, beam_width: Int, salt: u64) -> Found {
+pub fn beam_search(goal: Goal, beam_width: Int, noise: Noise) -> Found {
   var beam: List<Node> = [Node { board: goal.finish }], candidates = 0
   for undone in 1..=goal.clears {
     var next = List<Node>()
@@ -77,7 +78,7 @@ pub fn beam_search(goal: Goal, beam_width: Int, salt: u64) -> Found {
         candidates += found.candidates
         for board in found.boards {
           if undone == goal.clears and last_gems(board).is_empty() { continue }
-          cost = pace_cost(goal, undone, flips) + board_cost(board, salt)
+          cost = pace_cost(goal, undone, flips) + board_cost(board, noise)
           brood.push(Node { board, flips, cost })
         }
       }
@@ -98,10 +99,10 @@ fn pace_cost(goal: Goal, undone: Int, flips: Int) -> Int {
   (1 << 24) * (flips * goal.clears - wanted * undone).abs() / goal.clears
 }
 
-pub fn board_cost(board: Board, salt: u64) -> Int {
+pub fn board_cost(board: Board, noise: Noise) -> Int {
   steps = ((board.occupied() ^ (board.occupied() >> 8)) <<% 8).count_ones()
-  noise = mix(mix(mix(salt ^ board.ones) ^ board.twos) ^ board.fours)
-  (steps << 20) + Int(noise % (1 << 24))
+  hash = mix(mix(mix(noise.salt ^ board.ones) ^ board.twos) ^ board.fours)
+  (steps << 20) + Int(hash & noise.mask)
 }
 
 fn mix(bits: u64) -> u64 {
@@ -121,7 +122,8 @@ fn last_gems(board: Board) -> List<(Int, Int)> {
 pub fn compose(request: Request, seed: u64, count: Int) -> (List<Puzzle>, Int) {
   var rng = random.new(seed), puzzles = List<Puzzle>(), candidates = 0, misses = 0
   while puzzles.size < count and misses < request.tries {
-    found = beam_search(request.goal, request.beam_width, rng.next())
+    found =
+      beam_search(request.goal, request.beam_width, Noise { salt: rng.next(), mask: 0xff_ffff })
     candidates += found.candidates
     misses += 1
 

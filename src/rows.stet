@@ -1,4 +1,5 @@
 // Eight boards side by side, laid out so that a loop over them becomes vector code.
+import arrays
 import ./board { Board }
 import ./columns { Cells }
 
@@ -21,3 +22,29 @@ pub inline fn Boards.get(self, lane: Lane) -> Board {
 pub inline fn Boards.set(edit self, lane: Lane, board: Board) {
   (@ones[lane], @twos[lane], @fours[lane]) = (board.ones, board.twos, board.fours)
 }
+
+// Appends `first + lane` for each lane that passes a test, with no branch. The list has `count`
+// items, and room for a whole row after those.
+pub inline fn append_where(edit list: [u8], edit count: Size, first: u8, passes: fn(Lane) -> Bool) {
+  var lanes: u8 = 0
+  for lane in 0..lane_count {
+    lanes |= if passes(lane) { u8(1) << lane } else { 0 }
+  }
+
+  append_lanes(edit list, edit count, first, lanes)
+}
+
+pub inline fn append_lanes(edit list: [u8], edit count: Size, first: u8, lanes: u8) {
+  list.store_le64(count, lane_lists[lanes] +% u64(first) * columns.floor)
+  count += lanes.count_ones()
+}
+
+// For each set of lanes, a byte for each of its lanes, from the lowest.
+const lane_lists: [u64; 256] = arrays.filled_by(lanes => {
+  var list: u64 = 0
+  for lane in reverse 0..lane_count {
+    if (lanes >> lane) & 1 == 1 { list = (list << 8) | u64(lane) }
+  }
+
+  list
+})

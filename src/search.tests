@@ -20,12 +20,6 @@ test "a dozen clears are found, with no board twice, and the salt decides which"
   expect search(goal, 20, 2).boards != boards
 }
 
-test "a brood keeps its cheapest nodes" (costs: List<u8>) {
-  var nodes = List<Node>()
-  for cost in costs { offer(edit nodes, Node { board: Board {}, cost }, 3) }
-  expect nodes.map(node => u8(node.cost)) == costs.sorted().first_items(3)
-}
-
 test "only a gem with nothing on it can be the player's" {
   board = plain.board_of("G....... RR...... RR......")
   expect droppable(board, board.groups()) == columns.cell(1, 1)
@@ -42,5 +36,8 @@ test "a search finds the plain version's boards, in its order" (
 ) {
   finish = finish_seed.map(seed => plain.resting_grid(seed).board()) else Board {}
   goal = Goal { clears, flips: flips.map(n => n - 1), finish }
-  expect search(goal, beam_width, salt) == plain_search.beam_search(goal, beam_width, salt)
+
+  // With less noise, more costs tie.
+  noise = Noise { salt, mask: each(0xff_ffff, 0xf0_0000, 0) }
+  expect search_with(goal, beam_width, noise) == plain_search.beam_search(goal, beam_width, noise)
 }

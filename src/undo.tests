@@ -1,32 +1,38 @@
 import random
 import ./plain { Grid }
+import ./plain_search
+import ./search
 
-fn earlier_boards(later: Board, is_reversal: Bool) -> List<Earlier> {
-  var found = List<Earlier>()
-  _ = each_earlier(later, is_reversal, earlier => found.push(earlier))
-  found
+const all_wanted = Terms {
+  noise: Noise { salt: 1 },
+  limit: costs.no_limit,
+  must_be_droppable: false,
 }
 
-// Tries every placement in every color, with no sieve and no batches.
-fn unsieved_boards(later: Board, is_reversal: Bool) -> List<Earlier> {
-  base = if is_reversal { later.flipped() } else { later }
-  var found = List<Earlier>()
-  for block in blocks {
-    for group in block.cells.filter(cells => cells != 0) {
-      for gem in Gem.all {
-        board = base.map_planes(plane => Fall.of(~group).deposit(plane)).with_gems(gem, group)
-        is_stacked = columns.is_packed(board.occupied())
-        if is_stacked and board.groups() == group and board.cleared(group) == later {
-          found.push(Earlier { board, group })
-        }
-      }
-    }
-  }
+// Returns the wanted boards, and checks their costs. The other lanes are barred.
+fn earlier_boards(
+  later: Board,
+  reverses: Bool,
+  terms: Terms = all_wanted,
+  lane: Lane = 0,
+) -> List<Board> {
+  var undoer = Undoer.new(), boards = Boards {}, surcharges = [barred; lane_count]
+  boards.set(lane, later)
+  surcharges[lane] = 0
+  undoer.load(boards)
+  _ = undoer.add_candidates(reverses, surcharges, terms)
 
-  found
+  gravity = if reverses { later.gravity.reversed() } else { later.gravity }
+  undoer.candidates().map(candidate => {
+    board = Board { ..undoer.boards_of([candidate; lane_count]).get(0), gravity }
+    expect cost_of(candidate) == plain_search.board_cost(board, terms.noise)
+    board
+  })
 }
 
-test "the 19 shapes have 801 placements" { expect all_groups().size == 2 * 40 + 49 + 16 * 42 }
+test "the 19 shapes have 801 placements" {
+  expect plain_search.placements.size == 2 * 40 + 49 + 16 * 42
+}
 
 test "on an empty board, a group has to lie on the floor" {
   // I lies and stands, O has one way, L and J have two each, and T has one.
@@ -37,22 +43,41 @@ test "on an empty board, a group has to lie on the floor" {
 
 test "the vector code finds just the boards that play forward one at a time" (
   seed: u32,
-  is_reversal: Bool,
+  reverses: Bool,
 ) {
   var grid = plain.random_grid(seed)
   grid.fall()
   later = if seed % 2 == 0 { grid.board() } else { plain.resting_grid(seed).board() }
-  (found, expected) = (earlier_boards(later, is_reversal), unsieved_boards(later, is_reversal))
+  (found, expected) =
+    (earlier_boards(later, reverses), plain_search.earlier(later, reverses).boards)
   expect found.size == expected.size and Set.of(found) == Set.of(expected)
 }
 
 test "undone clears play forward in the plain version" (seed: u32, reversals: [Bool; 4]) {
   var later = plain.resting_grid(seed).board(), rng = random.new(seed)
-  for is_reversal in reversals {
-    earlier = rng.choice(earlier_boards(later, is_reversal)) else return
-    var grid = Grid.of(earlier.board)
-    expect grid.vanishing().size == 4 and (grid.gravity != later.gravity) == is_reversal
+  for reverses in reversals {
+    earlier = rng.choice(earlier_boards(later, reverses)) else return
+    var grid = Grid.of(earlier)
+    expect grid.vanishing().size == 4 and (grid.gravity != later.gravity) == reverses
     expect grid.clear() and grid == Grid.of(later)
-    later = earlier.board
+    later = earlier
   }
+}
+
+test "a limit leaves out just the boards that cost as much or more" (
+  seed: u32,
+  reverses: Bool,
+  must_be_droppable: Bool,
+  lane: Lane,
+) {
+  later = plain.resting_grid(seed).board()
+  noise = Noise { salt: seed, mask: if seed % 2 == 0 { 0 } else { 0x3f_ffff } }
+  boards = plain_search.earlier(later, reverses).boards
+    .filter(it => not must_be_droppable or search.droppable(it, it.groups()) != 0)
+
+  var rng = random.new(seed)
+  on_the_edge = rng.choice(boards) else return
+  limit = u32(plain_search.board_cost(on_the_edge, noise) + rng.below(2))
+  expect Set.of(earlier_boards(later, reverses, Terms { noise, limit, must_be_droppable }, lane))
+    == Set.of(boards.filter(it => plain_search.board_cost(it, noise) < limit))
 }

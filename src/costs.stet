@@ -1,0 +1,81 @@
+// What a board costs, where a lower cost is more promising. A level skyline leaves room for later
+// groups in every column, and noise that's worth up to 16 steps in it keeps the boards varied.
+import ./board { Board }
+import ./columns { Cells, floor, side }
+import ./shapes { Shape, group_size }
+
+// The cost of one step in a board's skyline.
+pub const step_bits = 20
+pub const step_cost = 1 << step_bits
+
+// More than anything costs.
+pub const no_limit = 1024 * step_cost
+
+pub inline fn skyline_steps(occupied: Cells) -> u64 {
+  u64(((occupied ^ (occupied >> side)) <<% side).count_ones())
+}
+
+// Tests use a mask of fewer bits, to make costs tie.
+pub data Noise { salt: u64, mask: u32 = 16 * step_cost - 1 }
+
+pub inline fn Noise.on(self, board: Board) -> u64 {
+  mix(mix(mix(@salt ^ board.ones) ^ board.twos) ^ board.fours) & @mask
+}
+
+// The factor is 2^64 over the golden ratio.
+inline fn mix(bits: u64) -> u64 {
+  factor = u64(0x9e37_79b9_7f4a_7c15)
+  (bits *% factor) ^ bits.mul_high(factor)
+}
+
+pub fn board_cost(board: Board, noise: Noise) -> Int {
+  Int(step_cost * skyline_steps(board.occupied()) + noise.on(board))
+}
+
+// Tells where a group can go without giving a skyline too many steps. Its fields hold a small
+// signed number for each column, as a byte with 128 added.
+pub data Skyline {
+  rises: u64,        // How much taller the next column is.
+  spare_steps: u64,  // How many steps a group may add.
+}
+
+const zeros = 128 * floor
+
+// A group changes a skyline by at most this many steps.
+const most_change = 2 * group_size
+
+pub inline fn Skyline.of(occupied: Cells, most_steps: Int) -> Skyline {
+  heights = columns.heights(occupied)
+  spare = (most_steps -% Int(skyline_steps(occupied))).clamp(-most_change - 1, most_change)
+  Skyline { rises: ((heights >> side) | zeros) -% heights, spare_steps: u64(128 + spare) * floor }
+}
+
+// Returns the whole of each column in which the shape may be anchored.
+pub inline fn Skyline.affordable(self, shape: Shape) -> Cells {
+  steps = @change(shape, -1)
+    +% @change(shape, 0)
+    +% @change(shape, 1)
+    +% @change(shape, 2)
+    +% @change(shape, 3)
+  columns.whole_columns(((@spare_steps -% steps) >> 7) & floor)
+}
+
+// Returns the steps that a shape adds after one of its columns, in the byte of its anchor's. A
+// negative number borrows from the next byte, which is paid back when 128 is added to each.
+inline fn Skyline.change(self, shape: Shape, column: Int) -> u64 {
+  tilt = shape.lift(column + 1) - shape.lift(column)
+  growing = @grows(tilt, 0) +% @grows(tilt, 1) +% @grows(tilt, 2) +% @grows(tilt, 3)
+  columns.shift(growing, 1 - side * column)
+    -% columns.shift(u64(tilt.abs()) * inner, -side * column)
+}
+
+// The columns that have a next one.
+const inner = floor >> side
+
+// A rise changes by `tilt`, a cell at a time. Each cell adds a step or takes one away, and this
+// returns 1 for the columns where it adds one, once `done` cells are in.
+inline fn Skyline.grows(self, tilt: Int, done: u8) -> u64 {
+  if done >= tilt.abs() { return 0 }
+  moved = floor * done
+  ((if tilt > 0 { @rises +% moved } else { ~(@rises -% (moved + floor)) }) >> 7) & inner
+}

@@ -1,0 +1,158 @@
+// One round of the search: what its boards cost, their order, and which children each parent has.
+import arrays
+import ./board { Board }
+import ./costs { Noise, step_cost }
+import ./rows { Boards, Row, lane_count }
+import ./search { Goal }
+import ./siblings
+import ./undo { Candidate, Surcharges, Terms, Undoer, barred, cost_of, lane_of }
+
+// A board from which a cascade reaches the finish. Its gravity follows from its flips.
+pub data Node { ones: u64, twos: u64, fours: u64, cost: u32, flips: u8 }
+
+pub inline fn Node.of(board: Board, flips: u8, cost: u32) -> Node {
+  Node { ones: board.ones, twos: board.twos, fours: board.fours, cost, flips }
+}
+
+// After a round, `undone` clears have been undone.
+pub data Round { goal: Goal, undone: Int, noise: Noise }
+
+pub fn Round.board_of(self, node: Node) -> Board {
+  gravity = if node.flips % 2 == 0 { @goal.finish.gravity } else { @goal.finish.gravity.reversed() }
+  Board { ones: node.ones, twos: node.twos, fours: node.fours, gravity }
+}
+
+// Spreads the wanted flips through the cascade. Being one flip off that pace costs 16 steps, and a
+// board that can't reach the goal is barred.
+fn Round.pace_cost(self, flips: Int) -> u64 {
+  wanted = @goal.flips else return 0
+  if not (flips <= wanted <= flips + @goal.clears - @undone) { return barred }
+  u64(16 * step_cost * (flips * @goal.clears - wanted * @undone).abs() / @goal.clears)
+}
+
+// The order of a round's nodes: by cost, then by their parents' order, and then as siblings.
+pub inline fn Round.precedes(self, a: Node, b: Node) -> Bool {
+  if a.cost != b.cost { a.cost < b.cost } else { @wins_tie(a, b) }
+}
+
+// Ties are rare, so parents aren't stored, and are found by playing forward.
+fn Round.wins_tie(self, a: Node, b: Node) -> Bool {
+  if a == b { return false }
+  before = Round { ..self, undone: @undone - 1 }
+  (parent_a, parent_b) = (before.parent_of(a), before.parent_of(b))
+  if parent_a != parent_b { return before.precedes(parent_a, parent_b) }
+  siblings.rank(@board_of(a)) < siblings.rank(@board_of(b))
+}
+
+fn Round.parent_of(self, child: Node) -> Node {
+  earlier = @board_of(child)
+  board = earlier.cleared(earlier.groups())
+  flips = child.flips - u8(Int(earlier.is_reversal(earlier.groups())))
+  Node.of(board, flips, u32(Int(@pace_cost(flips)) + costs.board_cost(board, @noise)))
+}
+
+// Makes a round's nodes from those of the round before.
+pub type Breeder {
+  round: Round,
+  brood_size: Int,
+  pace_costs: [u64; search.max_clears + 1],
+  undoer: Undoer = Undoer.new(),
+  costs: List<[u32; lane_count]> = [],
+  chosen: List<Candidate> = [],
+}
+
+pub fn Breeder.new(round: Round, brood_size: Int) -> Breeder {
+  Breeder { round, brood_size, pace_costs: arrays.filled_by(flips => round.pace_cost(flips)) }
+}
+
+// Returns each parent's first `brood_size` children, leaving out those that cost `limit` or more.
+pub fn Breeder.breed(edit self, parents: [Node], limit: u32, edit children: List<Node>) -> Int {
+  require parents.size <= lane_count
+
+  var later = Boards {}, straight = [barred; lane_count], reversing = [barred; lane_count]
+  for lane, parent in parents {
+    board = Board { ones: parent.ones, twos: parent.twos, fours: parent.fours }
+    later.set(lane, board)
+    straight[lane] = @pace_costs[parent.flips]
+    if search.may_flip_into(board) { reversing[lane] = @pace_costs[parent.flips + 1] }
+  }
+
+  terms = Terms {
+    noise: @round.noise,
+    limit,
+    must_be_droppable: @round.undone == @round.goal.clears,
+  }
+
+  @undoer.load(later)
+  candidates =
+    @undoer.add_candidates(false, straight, terms) + @undoer.add_candidates(true, reversing, terms)
+
+  children.clear()
+  if @choose() {
+    @add_nodes(@chosen, parents, edit children)
+  } else {
+    for lane in 0..parents.size {
+      var brood = List<Node>()
+      @add_nodes(@chosen.filter(it => lane_of(it) == lane), parents, edit brood)
+      brood.sort_with((a, b) => @round.precedes(a, b))
+      children.extend(brood.first_items(@brood_size))
+    }
+  }
+
+  candidates
+}
+
+// Chooses each lane's cheapest candidates. Returns false if a tie has left some lane with too many.
+simd fn Breeder.choose(edit self) -> Bool {
+  candidates = @undoer.candidates()
+  @chosen.clear()
+  @chosen.extend(candidates)
+
+  // Deal the costs into rows, so that all lanes can be sorted at once.
+  none_yet = [u32.max_value(); lane_count]
+  var counts = [u32(0); lane_count]
+  @costs.grow_to(candidates.size, none_yet)
+  for candidate in candidates {
+    lane = lane_of(candidate)
+    @costs[counts[lane]][lane] = cost_of(candidate)
+    counts[lane] += 1
+  }
+
+  var most: u32 = 0, wanted: u32 = 0
+  for count in counts { most = max(most, count) }
+  size = min(@brood_size, Int(most))
+  if size == 0 { return true }
+  for count in counts { wanted = wanted +% min(count, u32(size)) }
+
+  // Each pass carries the lowest cost that's left out of the rows.
+  var last = copy none_yet
+  for _ in 0..size {
+    last = copy none_yet
+    for edit row in @costs[..most] {
+      for lane in 0..lane_count {
+        (last[lane], row[lane]) = (min(last[lane], row[lane]), max(last[lane], row[lane]))
+      }
+    }
+  }
+
+  @costs[..most].fill(none_yet)
+
+  var kept: Size = 0
+  for candidate in candidates {
+    @chosen[kept] = candidate
+    kept += Int(cost_of(candidate) <= last[lane_of(candidate)])
+  }
+
+  @chosen.truncate(kept)
+  kept == wanted
+}
+
+fn Breeder.add_nodes(self, candidates: [Candidate], parents: [Node], edit nodes: List<Node>) {
+  for chunk in candidates.chunks(lane_count) {
+    boards = @undoer.boards_of(arrays.filled_by(k => chunk[min(k, chunk.size - 1)]))
+    for k, candidate in chunk {
+      flips = parents[lane_of(candidate)].flips + u8(Int(undo.is_reversal(candidate)))
+      nodes.push(Node.of(boards.get(k), flips, cost_of(candidate)))
+    }
+  }
+}
