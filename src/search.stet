@@ -1,10 +1,9 @@
 // A beam search that undoes one clear after another, starting from the finished board.
-import parallel
+import ./beam { Beam, Plan }
 import ./board { Board }
 import ./columns { Cells, floor, side }
 import ./costs { Noise }
-import ./round { Breeder, Node, Round }
-import ./rows { lane_count }
+import ./round { Round }
 import ./shapes { group_size }
 
 pub const max_clears = side * side / group_size
@@ -31,41 +30,27 @@ pub inline fn may_flip_into(later: Board) -> Bool { later.occupied() != 0 }
 // meets the goal.
 pub data Found { boards: List<Board>, candidates: Int }
 
-// Once the beam is full, a node has only this many children. If one could fill the beam with its
-// own variations, they might all be dead ends.
-const min_brood_size = 3
-
 // Runs one search. Each salt leads to different boards, and always to the same ones.
 pub fn search(goal: Goal, beam_width: BeamWidth, salt: u64) -> Found {
-  search_with(goal, beam_width, Noise { salt })
+  shard_count = (beam_width / 4000).clamp(1, 32)
+
+  // Every shard's forecast has to hold, so each needs a wider margin when there are more.
+  caution = (9.0 + 2.0 * F64(shard_count).ln()).sqrt()
+  search_with(goal, beam_width, Noise { salt }, Plan { shard_count, caution })
 }
 
-fn search_with(goal: Goal, beam_width: BeamWidth, noise: Noise) -> Found {
-  var beam: List<Node> = [Node.of(goal.finish, 0, 0)], candidates = 0
-  var round = Round { goal, undone: 0, noise }
-  while round.undone < goal.clears and not beam.is_empty() {
-    round.undone += 1
-    brood_size = max(min_brood_size, beam_width / beam.size)
-    litters = parallel.map(beam.chunks(500).list(), parents => breed(round, parents, brood_size))
-    candidates += litters.sum(litter => litter.candidates)
-    beam = litters.flat_map(litter => litter.nodes)
-    beam.sort_with((a, b) => round.precedes(a, b))
-    beam.truncate(beam_width)
+// If a forecast misses, it starts again with more caution. With enough, a forecast can't miss.
+fn search_with(goal: Goal, beam_width: BeamWidth, noise: Noise, plan: Plan) -> Found {
+  var kept = Beam.new(Round { goal, undone: 0, noise })
+  while kept.round.undone < goal.clears and kept.size > 0 {
+    kept = kept.next(beam_width, plan) else return search_with(goal, beam_width, noise, Plan {
+      ..plan,
+      caution: 2.0 * plan.caution + 1.0,
+    })
   }
 
-  Found { boards: beam.map(node => round.board_of(node)), candidates }
-}
-
-data Litter { nodes: List<Node> = [], candidates: Int = 0 }
-
-fn breed(round: Round, parents: [Node], brood_size: Int) -> Litter {
-  var breeder = Breeder.new(round, brood_size), litter = Litter {}, children = List<Node>()
-  for row in parents.chunks(lane_count) {
-    litter.candidates += breeder.breed(row, costs.no_limit, edit children)
-    litter.nodes.extend(children)
-  }
-
-  litter
+  (last_round, candidates) = (kept.round, kept.candidates)
+  Found { boards: kept.into_nodes().map(node => last_round.board_of(node)), candidates }
 }
 
 // Returns the group's gems that are last in their columns. Any of them could be the player's.
