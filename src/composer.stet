@@ -1,8 +1,7 @@
-// Turns the boards that searches find into puzzles, and picks the best.
-import parallel
+// Runs searches until they've given the puzzles that were asked for.
 import random
-import ./board { Board, Drop, Gravity }
-import ./columns { side }
+import ./board { Board }
+import ./openings
 import ./puzzle { Puzzle }
 import ./search { BeamWidth, Goal }
 
@@ -28,13 +27,15 @@ pub fn Composer.new(request: Request, seed: u64) -> Composer {
 
 // Returns a puzzle whose board hasn't been used yet, or none if no search finds one.
 pub fn Composer.next_puzzle(edit self) -> Puzzle? {
-  claim if result is some(puzzle) { meets(puzzle, (old @request).goal) }
-  claim if result is some(puzzle) and (old @request).needs_one_answer { puzzle.has_one_answer() }
+  tested claim if result is some(puzzle) { meets(puzzle, (old @request).goal) }
+  tested claim if result is some(puzzle) and (old @request).needs_one_answer {
+    puzzle.has_one_answer()
+  }
 
   for _ in 0..@request.tries {
     found = search.search(@request.goal, @request.beam_width, @rng.next())
     @candidates += found.candidates
-    best = @best_puzzle(found.boards) else continue
+    best = openings.best_puzzle(found.boards, @request.goal, @used_starts) else continue
     if not meets(best, @request.goal) { panic("the undone clears didn't play forward") }
     if @request.needs_one_answer and not best.has_one_answer() { continue }
     @used_starts.add(best.start)
@@ -50,38 +51,4 @@ fn meets(puzzle: Puzzle, goal: Goal) -> Bool {
   cascade.clears == goal.clears
     and (goal.flips is none or goal.flips == cascade.flips)
     and (cascade.finish == goal.finish or cascade.finish.occupied() | goal.finish.occupied() == 0)
-}
-
-fn Composer.best_puzzle(self, boards: [Board]) -> Puzzle? {
-  // Only the merits are kept, since a wide beam's puzzles would fill the memory.
-  openings = boards
-    .flat_map(board => openings_of(board, @request.goal))
-    .filter(it => not @used_starts.has(it.start))
-  merits = parallel.map(openings, opening => merit(opening.puzzle()))
-  openings[try merits.find_max_by(merit => merit)].puzzle()
-}
-
-// One answer matters most, and then having many drops that look promising but fall short.
-fn merit(puzzle: Puzzle) -> (Bool, Int) { (puzzle.has_one_answer(), puzzle.decoy_count()) }
-
-data Opening { start: Board, trigger: Drop }
-
-fn Opening.puzzle(self) -> Puzzle {
-  Puzzle.of(@start, @trigger) else panic("a board with one group rests without one of its gems")
-}
-
-// Takes back each gem that the player could have dropped to complete the board's group.
-fn openings_of(board: Board, goal: Goal) -> List<Opening> {
-  // An empty finish is the same either way up, so the player can start with gravity pulling down.
-  gravity = if goal.finish.occupied() == 0 { Gravity.down } else { board.gravity }
-
-  var openings = List<Opening>()
-  columns.each_cell(search.droppable(board, board.groups()), cell => {
-    (column, level) = (cell.trailing_zeros() / side, cell.trailing_zeros() % side)
-    gem = board.gem_at(column, level) else panic("a group's cells hold gems")
-    start = Board { ..board.without(cell), gravity }
-    openings.push(Opening { start, trigger: Drop { gem, column } })
-  })
-
-  openings
 }

@@ -127,16 +127,19 @@ pub fn compose(request: Request, seed: u64, count: Int) -> (List<Puzzle>, Int) {
     candidates += found.candidates
     misses += 1
 
-    unused = found.boards
-      .flat_map(board => puzzles_of(board, request.goal))
-      .filter(puzzle => puzzles.all(used => used.start != puzzle.start))
-    best = unused.find_max_by(it => (it.has_one_answer(), it.decoy_count())) else continue
-    if request.needs_one_answer and not unused[best].has_one_answer() { continue }
-    puzzles.push(unused[best])
+    used = Set.of(puzzles.map(puzzle => puzzle.start))
+    best = best_puzzle(found.boards, request.goal, used) else continue
+    if request.needs_one_answer and not best.has_one_answer() { continue }
+    puzzles.push(best)
     misses = 0
   }
 
   (puzzles, candidates)
+}
+
+pub fn best_puzzle(boards: [Board], goal: Goal, used: Set<Board>) -> Puzzle? {
+  unused = boards.flat_map(board => puzzles_of(board, goal)).filter(it => not used.has(it.start))
+  unused[try unused.find_max_by(it => (it.has_one_answer(), it.decoy_count()))]
 }
 
 fn puzzles_of(board: Board, goal: Goal) -> List<Puzzle> {

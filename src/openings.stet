@@ -1,0 +1,86 @@
+// Turns the boards that a search finds into puzzles, and picks the best.
+import cpu/simd512
+import ./board { Board, Drop, Gem, Gravity }
+import ./columns { floor, side }
+import ./puzzle { Puzzle }
+import ./rows { Boards, lane_count }
+import ./search { Goal }
+
+// One answer matters most, then having many drops that look promising but fall short, and then the
+// order of the boards. Returns none if every start has been used.
+pub fn best_puzzle(boards: [Board], goal: Goal, used_starts: Set<Board>) -> Puzzle? {
+  var best: Puzzle? = none, best_merit = (false, -1, 0)
+  for opening in liveliest_first(boards) {
+    // Every live drop but the trigger could be a decoy, so this is the most that any other can
+    // have.
+    order = -(64 * opening.board + opening.bit)
+    if (true, Int(opening.live_drops) - 1, order) < best_merit { break }
+
+    puzzle = take_back(boards[opening.board], opening.bit, goal)
+    merit = (puzzle.has_one_answer(), puzzle.decoy_count(), order)
+    if merit > best_merit and not used_starts.has(puzzle.start) {
+      (best, best_merit) = (puzzle, merit)
+    }
+  }
+
+  best
+}
+
+// A gem that the player could have dropped to complete a board's group, and how many drops would
+// have cleared anything.
+data Opening { board: Size, bit: u8, live_drops: i32 = 0 }
+
+fn liveliest_first(boards: [Board]) -> List<Opening> {
+  var openings = List<Opening>()
+  for index, board in boards {
+    columns.each_cell(search.droppable(board, board.groups()), cell => {
+      openings.push(Opening { board: index, bit: u8(cell.trailing_zeros()) })
+    })
+  }
+
+  for first in 0..openings.size by lane_count {
+    edit row = openings[first..min(first + lane_count, openings.size)]
+    var starts = Boards {}
+    for lane, opening in row {
+      starts.set(lane, boards[opening.board].without(u64(1) << opening.bit))
+    }
+
+    counts = count_live_drops(starts)
+    for lane, edit opening in row { opening.live_drops = i32(counts[lane]) }
+  }
+
+  openings.sort_by_int(opening => -opening.live_drops)
+  openings
+}
+
+// Counts the drops that clear anything, on boards that are at rest. Four gems can't reach across
+// five columns, so it tries two drops at a time.
+simd fn count_live_drops(starts: Boards) -> [Int; lane_count] {
+  simd512.enable()
+  var counts = [0; lane_count]
+  for gem in Gem.all {
+    code = u64(gem.code)
+    for column in 0..side / 2 {
+      pair = u64(0xff_0000_00ff) << (side * column)
+      for lane in 0..lane_count {
+        start = starts.get(lane)
+        landings = ((start.occupied() <<% 1) | floor) & ~start.occupied() & pair
+        counts[lane] =
+          counts[lane] +% (start.with_code(code, landings).groups() & landings).count_ones()
+      }
+    }
+  }
+
+  counts
+}
+
+fn take_back(board: Board, bit: Int, goal: Goal) -> Puzzle {
+  // An empty finish is the same either way up, so the player can start with gravity pulling down.
+  gravity = if goal.finish.occupied() == 0 { Gravity.down } else { board.gravity }
+
+  (column, level) = (bit / side, bit % side)
+  gem = board.gem_at(column, level) else panic("a group's cells hold gems")
+  start = Board { ..board.without(columns.cell(column, level)), gravity }
+  Puzzle.of(start, Drop { gem, column })
+    else panic("a board with one group rests without one of its gems")
+}
