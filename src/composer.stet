@@ -1,9 +1,10 @@
 // Runs searches until they've given the puzzles that were asked for.
+import parallel
 import random
 import ./board { Board }
 import ./openings
 import ./puzzle { Puzzle }
-import ./search { BeamWidth, Goal }
+import ./search { BeamWidth, Company, Goal }
 
 pub type Tries = Int where it >= 1
 
@@ -18,24 +19,27 @@ pub type Composer {
   pub readonly request: Request,
   rng: random.Rng,
   used_starts: Set<Board>,
+  ahead: Deque<Attempt>,  // The next searches, which have been run already.
   pub readonly candidates: Int,
 }
 
+// A search, and its best puzzle among those that were unused when it ran.
+data Attempt { salt: u64, candidates: Int, best: Puzzle? }
+
 pub fn Composer.new(request: Request, seed: u64) -> Composer {
-  Composer { request, rng: random.new(seed), used_starts: Set(), candidates: 0 }
+  Composer { request, rng: random.new(seed), used_starts: Set(), ahead: Deque(), candidates: 0 }
 }
 
-// Returns a puzzle whose board hasn't been used yet, or none if no search finds one.
-pub fn Composer.next_puzzle(edit self) -> Puzzle? {
+// Returns a puzzle whose board hasn't been used yet, or none if no search finds one. If more than
+// this one are `wanted`, their searches may run now, side by side, which changes none of them.
+pub fn Composer.next_puzzle(edit self, wanted: Int = 1) -> Puzzle? {
   tested claim if result is some(puzzle) { meets(puzzle, (old @request).goal) }
   tested claim if result is some(puzzle) and (old @request).needs_one_answer {
     puzzle.has_one_answer()
   }
 
   for _ in 0..@request.tries {
-    found = search.search(@request.goal, @request.beam_width, @rng.next())
-    @candidates += found.candidates
-    best = openings.best_puzzle(found.boards, @request.goal, @used_starts) else continue
+    best = @next_search(wanted) else continue
     if not meets(best, @request.goal) { panic("the undone clears didn't play forward") }
     if @request.needs_one_answer and not best.has_one_answer() { continue }
     @used_starts.add(best.start)
@@ -43,6 +47,42 @@ pub fn Composer.next_puzzle(edit self) -> Puzzle? {
   }
 
   none
+}
+
+fn Composer.next_search(edit self, wanted: Int) -> Puzzle? {
+  if @ahead.is_empty() { @run_ahead(wanted) }
+  next = @ahead.pop_front() else panic("at least one search was run")
+  @candidates += next.candidates
+  best = try next.best
+
+  // An earlier search of the same batch may have come to the same board.
+  if @used_starts.has(best.start) {
+    attempt(@request, next.salt, @used_starts, :alone).best
+  } else {
+    best
+  }
+}
+
+// Cores are idle at the end of a batch, but nothing is printed during one. So batches start small,
+// and grow until their beams add up to this, which takes a fraction of a second.
+const batch_width = 250_000
+const first_batch = 16
+const largest_batch = 256
+
+fn Composer.run_ahead(edit self, wanted: Int) {
+  size = min(wanted, first_batch * (1 + @used_starts.size))
+    .clamp(1, (batch_width / @request.beam_width).clamp(1, largest_batch))
+  company = if size < first_batch / 2 { Company.alone } else { :among_many }
+  salts = List.filled_by(size, _ => @rng.next())
+  for done in take parallel.map(salts, salt => attempt(@request, salt, @used_starts, company)) {
+    @ahead.push_back(done)
+  }
+}
+
+fn attempt(request: Request, salt: u64, used_starts: Set<Board>, company: Company) -> Attempt {
+  found = search.search(request.goal, request.beam_width, salt, company)
+  best = openings.best_puzzle(found.boards, request.goal, used_starts)
+  Attempt { salt, candidates: found.candidates, best }
 }
 
 // An empty finish is the same either way up.

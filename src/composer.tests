@@ -78,3 +78,17 @@ test "a seed gives the plain version's puzzles" (clears: Few, seed: u64, is_uniq
   while puzzles.size < 3 and composer.next_puzzle() is some(puzzle) { puzzles.push(puzzle) }
   expect (puzzles, composer.candidates) == plain_search.compose(request, seed, 3)
 }
+
+// With one clear there are few boards, so the searches of a batch keep picking the same ones.
+test "searches that run side by side give the same puzzles, and never share a board" (
+  seed: u64,
+  wanted: u8,
+) {
+  request = Request { ..small_request(Goal { clears: 1 }), beam_width: 20 }
+  var composer = Composer.new(request, seed), puzzles = List<Puzzle>()
+  while puzzles.size < 20 and composer.next_puzzle(wanted % 32) is some(puzzle) {
+    puzzles.push(puzzle)
+  }
+
+  expect (puzzles, composer.candidates) == plain_search.compose(request, seed, 20)
+}

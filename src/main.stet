@@ -94,7 +94,7 @@ fn compose(options: Compose, ink: Ink) {
 
   seed = options.seed else u64(Random.below(1_000_000_000))
   var composer = Composer.new(request, seed), printed = 0
-  while printed < options.count and composer.next_puzzle() is some(puzzle) {
+  while printed < options.count and composer.next_puzzle(options.count - printed) is some(puzzle) {
     if printed > 0 { print("\n") }
     printed += 1
     print(report.describe("Puzzle {printed}", puzzle, ink))

@@ -30,9 +30,18 @@ pub inline fn may_flip_into(later: Board) -> Bool { later.occupied() != 0 }
 // meets the goal.
 pub data Found { boards: List<Board>, candidates: Int }
 
+// A search that has the cores to itself cuts its beam finer, so as to use them all. Larger shards
+// forecast better.
+pub table Company | shard_size: Int {
+  alone           | 500
+  among_many      | 4000
+}
+
+const most_shards = 32
+
 // Runs one search. Each salt leads to different boards, and always to the same ones.
-pub fn search(goal: Goal, beam_width: BeamWidth, salt: u64) -> Found {
-  shard_count = (beam_width / 4000).clamp(1, 32)
+pub fn search(goal: Goal, beam_width: BeamWidth, salt: u64, company: Company = :alone) -> Found {
+  shard_count = (beam_width / company.shard_size).clamp(1, most_shards)
 
   // Every shard's forecast has to hold, so each needs a wider margin when there are more.
   caution = (9.0 + 2.0 * F64(shard_count).ln()).sqrt()
