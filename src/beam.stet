@@ -1,14 +1,11 @@
 // The boards that a search keeps from one round to the next. They're never sorted or gathered in
 // one place: each shard is bred on its own, and frees its parents as soon as it's done.
 import parallel
+import ./broods
 import ./costs
 import ./forecast { Forecast, Quota, band_of }
 import ./round { Breeder, Node, Round }
 import ./rows { lane_count }
-
-// Once the beam is full, a node has only this many children. If one could fill the beam with its
-// own variations, they might all be dead ends.
-const min_brood_size = 3
 
 // A shard has a list from each shard of the round before, which makes it a fair sample of the beam.
 type Shard = List<List<Node>>
@@ -33,7 +30,7 @@ pub fn Beam.new(round: Round) -> Beam {
 pub fn Beam.next(take self, beam_width: Int, plan: Plan) -> Beam? {
   Beam { round: before, size, candidates, shards, last } = take self
   round = Round { ..before, undone: before.undone + 1 }
-  brood_size = max(min_brood_size, beam_width / size)
+  brood_size = max(broods.usual_size, beam_width / size)
   quota = Quota { beam_width, parents: size, brood_size, caution: plan.caution }
 
   var litters = List<Litter>()

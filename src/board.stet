@@ -32,8 +32,9 @@ pub inline fn Board.occupied(self) -> Cells { @ones | @twos | @fours }
 
 pub fn Board.gem_count(self) -> Int { @occupied().count_ones() }
 
-pub inline fn Board.cells_of(self, gem: Gem) -> Cells {
-  code = u64(gem.code)
+pub inline fn Board.cells_of(self, gem: Gem) -> Cells { @cells_with(u64(gem.code)) }
+
+pub inline fn Board.cells_with(self, code: u64) -> Cells {
   ~((@ones ^ spread(code, 1)) | (@twos ^ spread(code, 2)) | (@fours ^ spread(code, 4)))
 }
 
@@ -64,7 +65,7 @@ pub inline fn Board.map_planes(self, change: fn(Cells) -> Cells) -> Board {
 
 // Returns every cell if the code has the digit, and otherwise none.
 inline fn spread(code: u64, digit: u64) -> Cells {
-  if code & digit != 0 { ~u64(0) } else { 0 }
+  u64.wrap(Int.wrap(code <<% digit.leading_zeros()) >> 63)
 }
 
 // Returns the gems that are in a group of four or more, in all colors at once and with no loop.

@@ -16,20 +16,34 @@ pub inline fn skyline_steps(occupied: Cells) -> u64 {
 }
 
 // Tests use a mask of fewer bits, to make costs tie.
-pub data Noise { salt: u64, mask: u32 = 16 * step_cost - 1 }
+pub data Noise { salt: u64, mask: u64 = 16 * step_cost - 1 }
 
-pub inline fn Noise.on(self, board: Board) -> u64 {
-  mix(mix(mix(@salt ^ board.ones) ^ board.twos) ^ board.fours) & @mask
+pub inline fn board_cost(board: Board, noise: Noise) -> u64 {
+  hash = mix_low(mix(mix(noise.salt ^ board.ones) ^ board.twos) ^ board.fours)
+  (skyline_steps(board.occupied()) << step_bits) +% (hash & noise.mask)
 }
 
-// The factor is 2^64 over the golden ratio.
+// The halves of 2^64 over the golden ratio.
+const factor_high: u64 = 0x9e37_79b9
+const factor_low: u64 = 0x7f4a_7c15
+const low_half: u64 = 0xffff_ffff
+
+// Multiplies by the factor, and xors the two words of the product. Vectors only multiply halves.
 inline fn mix(bits: u64) -> u64 {
-  factor = u64(0x9e37_79b9_7f4a_7c15)
-  (bits *% factor) ^ bits.mul_high(factor)
+  (low, high) = (bits & low_half, bits >> 32)
+  lowest = low * factor_low
+  across = high * factor_low + (lowest >> 32)
+  middle = (low * factor_high + (across & low_half)).rotate_left(32)
+  (high * factor_high +% (across >> 32) +% (middle & low_half))
+    ^ ((middle & ~low_half) | (lowest & low_half))
 }
 
-pub fn board_cost(board: Board, noise: Noise) -> Int {
-  Int(step_cost * skyline_steps(board.occupied()) + noise.on(board))
+// A shorter `mix`, of which only the low half is right.
+inline fn mix_low(bits: u64) -> u64 {
+  (low, high) = (bits & low_half, bits >> 32)
+  lowest = low * factor_low
+  middle = (high * factor_low + (lowest >> 32)) +% low * factor_high
+  (high * factor_high + (middle >> 32)) ^ lowest
 }
 
 // Tells where a group can go without giving a skyline too many steps. Its fields hold a small

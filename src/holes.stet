@@ -59,6 +59,28 @@ pub inline fn cutting(shape: Shape, cells: Cells) -> Cells {
   shape.in_any_column(column => lower(cells >> (side * column), shape.bottom(column)))
 }
 
+// Returns the anchors at which a hole would touch any of the gems, among those at which it fits.
+pub inline fn touching(shape: Shape, gems: Cells) -> Cells {
+  last = shape.width() - 1
+  left = any_between(gems, -1, shape.bottom(0), shape.top(0))
+  right = any_between(gems, last + 1, shape.bottom(last), shape.top(last))
+  left | right | shape.in_any_column(column => {
+    (before, after) = (max(column - 1, 0), min(column + 1, last))
+    (bottom, top) = (shape.bottom(column), shape.top(column))
+    under = max(1, bottom - min(shape.bottom(before), shape.bottom(after)))
+    over = max(1, max(shape.top(before), shape.top(after)) - top)
+    near = gems | raise(gems, 1) | raise(gems, under) | lower(gems, over - 1)
+    near >> (side * column + bottom)
+  })
+}
+
+// Returns the anchors that have a gem in a column, at a level from `bottom` up to `top`.
+inline fn any_between(gems: Cells, column: Int, bottom: Int, top: Int) -> Cells {
+  most = top - bottom - 1
+  window = gems | (gems >> min(1, most)) | (gems >> min(2, most)) | (gems >> most)
+  shift(window, -(side * column + bottom))
+}
+
 // Returns the anchors at which the hole fits, rests on something and has no group over it.
 inline fn liftable(base: Board, shape: Shape) -> Cells {
   blocked = shape.in_any_column(column => {

@@ -1,11 +1,13 @@
 // One round of the search: what its boards cost, their order, and which children each parent has.
 import arrays
 import ./board { Board }
+import ./broods
+import ./candidate { Candidate, base_of, cost_of, lane_of }
 import ./costs { Noise, step_cost }
 import ./rows { Boards, Row, lane_count }
 import ./search { Goal }
 import ./siblings
-import ./undo { Candidate, Surcharges, Terms, Undoer, barred, cost_of, lane_of }
+import ./undo { Terms, Undoer, barred }
 
 // A board from which a cascade reaches the finish. Its gravity follows from its flips.
 pub data Node { ones: u64, twos: u64, fours: u64, cost: u32, flips: u8 }
@@ -48,7 +50,7 @@ fn Round.parent_of(self, child: Node) -> Node {
   earlier = @board_of(child)
   board = earlier.cleared(earlier.groups())
   flips = child.flips - u8(Int(earlier.is_reversal(earlier.groups())))
-  Node.of(board, flips, u32(Int(@pace_cost(flips)) + costs.board_cost(board, @noise)))
+  Node.of(board, flips, u32(@pace_cost(flips) + costs.board_cost(board, @noise)))
 }
 
 // Makes a round's nodes from those of the round before.
@@ -57,7 +59,6 @@ pub type Breeder {
   brood_size: Int,
   pace_costs: [u64; search.max_clears + 1],
   undoer: Undoer = Undoer.new(),
-  costs: List<[u32; lane_count]> = [],
   chosen: List<Candidate> = [],
 }
 
@@ -83,12 +84,10 @@ pub fn Breeder.breed(edit self, parents: [Node], limit: u32, edit children: List
     must_be_droppable: @round.undone == @round.goal.clears,
   }
 
-  @undoer.load(later)
-  candidates =
-    @undoer.add_candidates(false, straight, terms) + @undoer.add_candidates(true, reversing, terms)
+  candidates = @undoer.undo(later, straight, reversing, terms)
 
   children.clear()
-  if @choose() {
+  if broods.choose(@undoer.candidates(), @brood_size, edit @chosen) {
     @add_nodes(@chosen, parents, edit children)
   } else {
     for lane in 0..parents.size {
@@ -102,56 +101,11 @@ pub fn Breeder.breed(edit self, parents: [Node], limit: u32, edit children: List
   candidates
 }
 
-// Chooses each lane's cheapest candidates. Returns false if a tie has left some lane with too many.
-simd fn Breeder.choose(edit self) -> Bool {
-  candidates = @undoer.candidates()
-  @chosen.clear()
-  @chosen.extend(candidates)
-
-  // Deal the costs into rows, so that all lanes can be sorted at once.
-  none_yet = [u32.max_value(); lane_count]
-  var counts = [u32(0); lane_count]
-  @costs.grow_to(candidates.size, none_yet)
-  for candidate in candidates {
-    lane = lane_of(candidate)
-    @costs[counts[lane]][lane] = cost_of(candidate)
-    counts[lane] += 1
-  }
-
-  var most: u32 = 0, wanted: u32 = 0
-  for count in counts { most = max(most, count) }
-  size = min(@brood_size, Int(most))
-  if size == 0 { return true }
-  for count in counts { wanted = wanted +% min(count, u32(size)) }
-
-  // Each pass carries the lowest cost that's left out of the rows.
-  var last = copy none_yet
-  for _ in 0..size {
-    last = copy none_yet
-    for edit row in @costs[..most] {
-      for lane in 0..lane_count {
-        (last[lane], row[lane]) = (min(last[lane], row[lane]), max(last[lane], row[lane]))
-      }
-    }
-  }
-
-  @costs[..most].fill(none_yet)
-
-  var kept: Size = 0
-  for candidate in candidates {
-    @chosen[kept] = candidate
-    kept += Int(cost_of(candidate) <= last[lane_of(candidate)])
-  }
-
-  @chosen.truncate(kept)
-  kept == wanted
-}
-
 fn Breeder.add_nodes(self, candidates: [Candidate], parents: [Node], edit nodes: List<Node>) {
   for chunk in candidates.chunks(lane_count) {
     boards = @undoer.boards_of(arrays.filled_by(k => chunk[min(k, chunk.size - 1)]))
     for k, candidate in chunk {
-      flips = parents[lane_of(candidate)].flips + u8(Int(undo.is_reversal(candidate)))
+      flips = parents[lane_of(candidate)].flips + u8(base_of(candidate) / lane_count)
       nodes.push(Node.of(boards.get(k), flips, cost_of(candidate)))
     }
   }

@@ -23,28 +23,46 @@ pub inline fn Boards.set(edit self, lane: Lane, board: Board) {
   (@ones[lane], @twos[lane], @fours[lane]) = (board.ones, board.twos, board.fours)
 }
 
-// Appends `first + lane` for each lane that passes a test, with no branch. The list has `count`
-// items, and room for a whole row after those.
-pub inline fn append_where(edit list: [u8], edit count: Size, first: u8, passes: fn(Lane) -> Bool) {
-  var lanes: u8 = 0
+pub inline fn of(item: fn(Lane) -> u64) -> Row {
+  var row: Row = [0; lane_count]
+  for lane in 0..lane_count { row[lane] = item(lane) }
+  row
+}
+
+pub inline fn load(items: [u64], first: Size) -> Row {
+  require first + lane_count <= items.size
+
+  of(lane => items[first + lane])
+}
+
+pub inline fn store(edit items: [u64], first: Size, row: Row) {
+  require first + lane_count <= items.size
+
+  for lane in 0..lane_count { items[first + lane] = row[lane] }
+}
+
+// A bit for each of some lanes.
+pub type Lanes = u8
+
+pub inline fn lanes_where(passes: fn(Lane) -> Bool) -> Lanes {
+  var lanes: Lanes = 0
   for lane in 0..lane_count {
     lanes |= if passes(lane) { u8(1) << lane } else { 0 }
   }
 
-  append_lanes(edit list, edit count, first, lanes)
+  lanes
 }
 
-pub inline fn append_lanes(edit list: [u8], edit count: Size, first: u8, lanes: u8) {
-  list.store_le64(count, lane_lists[lanes] +% u64(first) * columns.floor)
-  count += lanes.count_ones()
+pub inline fn first_lanes(count: Size) -> Lanes { u8((1 << min(count, lane_count)) - 1) }
+
+// Moves some lanes' items to the front of a row. What's left after them means nothing.
+pub inline fn pack(row: Row, lanes: Lanes) -> Row {
+  of(to => row[Int(sources[lane_count * Int(lanes) + to]) & 7])
 }
 
-// For each set of lanes, a byte for each of its lanes, from the lowest.
-const lane_lists: [u64; 256] = arrays.filled_by(lanes => {
-  var list: u64 = 0
-  for lane in reverse 0..lane_count {
-    if (lanes >> lane) & 1 == 1 { list = (list << 8) | u64(lane) }
-  }
-
-  list
+// For each set of lanes, eight bytes that list them.
+const sources: [u8; lane_count * 256] = arrays.filled_by(at => {
+  var lanes = u8(at / lane_count)
+  for _ in 0..at % lane_count { lanes &= lanes -% 1 }
+  u8(lanes.trailing_zeros())
 })

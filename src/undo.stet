@@ -1,24 +1,19 @@
 // Plays one clear backward, by pushing a group of four into a board. The gems that it lifts break
 // up whatever group the board had, and they fall back together when it vanishes.
 //
-// It works on eight boards at once, in stages that each leave fewer candidates for the next: the
-// holes that leave no group, the skyline's cost, the colors around the hole, and the noise. No
-// stage branches on a candidate, since that would be mispredicted too often.
+// It works on eight boards at once. Most candidates are ruled out while each is still one bit: by
+// the groups that its hole would leave, by its skyline's cost, or by touching its own color. The
+// rest are built and priced, eight at a time. Nothing branches on a candidate, since that would be
+// mispredicted too often.
+import arrays
 import cpu/simd512
 import ./board { Board, Gem, flip_gem }
-import ./columns { Cells, floor, side }
+import ./candidate { Base, Candidate, base_of }
+import ./columns { Cells }
 import ./costs { Noise, Skyline, step_bits }
 import ./holes { Anchors }
-import ./rows { Boards, Lane, Row, lane_count }
+import ./rows { Boards, Row, lane_count }
 import ./shapes { Shape, each_shape, shape_count }
-
-// A group in one of the eight boards. From the lowest bit, it has 32 bits of cost, and a byte each
-// for its place among the Anchors, its anchor's bit and its gem's code.
-pub type Candidate = u64
-
-pub inline fn cost_of(candidate: Candidate) -> u32 { u32.wrap(candidate) }
-pub inline fn lane_of(candidate: Candidate) -> Lane { Int((candidate >> 32) & 7) }
-pub inline fn is_reversal(candidate: Candidate) -> Bool { candidate >> 48 == flip_gem.code }
 
 // Which candidates are wanted.
 pub data Terms {
@@ -31,101 +26,145 @@ pub data Terms {
 pub type Surcharges = Row
 pub const barred: u64 = costs.no_limit
 
-// A hole has up to 64 anchors, and each list has room for a row to be written past its end.
-const most_holes = lane_count * shape_count * 64
-const batch_size = 256
-type Picks = [u8; batch_size + lane_count]
+const blanks: List<[Candidate; shape_count]> = Gem.all.map(gem => {
+  arrays.map(shapes.shape_cells, cells => candidate.of(Shape { cells }, gem))
+})
 
 // The boards that are being undone, and room for the work.
 pub type Undoer {
-  later: Boards = Boards {},
-  flipped: Boards = Boards {},
+  bases: Bases = Bases {},
   anchors: Anchors = [0; lane_count * shape_count],
-
-  // For each affordable hole, its place in `anchors` and its bit there.
-  places: [u8; most_holes + lane_count] = [0; most_holes + lane_count],
-  bits: [u8; most_holes + lane_count] = [0; most_holes + lane_count],
-
-  batch: Batch = Batch {},
-  found: List<Candidate> = [],
-  found_count: Size = 0,
+  colored: Anchors = [0; lane_count * shape_count],
+  queue: Queue = Queue {},
 }
 
-// Some holes, opened.
-data Batch {
-  ones: [Cells; batch_size] = [0; batch_size],
-  twos: [Cells; batch_size] = [0; batch_size],
-  fours: [Cells; batch_size] = [0; batch_size],
-  groups: [Cells; batch_size] = [0; batch_size],
-  candidates: [Candidate; batch_size] = [0; batch_size],  // With no gem and no noise yet.
-  neighbors: [u8; batch_size] = [0; batch_size],  // A bit for the code of each gem that it touches.
-  picks: Picks = [0; batch_size + lane_count],
+data Bases {
+  ones: [Cells; 2 * lane_count] = [0; 2 * lane_count],
+  twos: [Cells; 2 * lane_count] = [0; 2 * lane_count],
+  fours: [Cells; 2 * lane_count] = [0; 2 * lane_count],
+}
+
+inline fn Bases.get(self, base: Base) -> Board {
+  Board { ones: @ones[base], twos: @twos[base], fours: @fours[base] }
+}
+
+// Candidates, each at the first of its anchors. The lists have room for `most` of them, and for a
+// whole row to be written after those.
+data Queue {
+  candidates: List<Candidate> = List.filled(2 * lane_count, 0),
+  anchors: List<Cells> = List.filled(2 * lane_count, 0),
+  size: Size = 0,
+  most: Size = 0,
+}
+
+inline fn Queue.make_room(edit self, count: Size) {
+  @most += count
+  if @anchors.size >= @most + 2 * lane_count { return }
+  @candidates.grow_to(@most + 2 * lane_count, 0)
+  @anchors.grow_to(@most + 2 * lane_count, 0)
 }
 
 pub fn Undoer.new() -> Undoer { Undoer {} }
 
-// Starts again. No board has a floating gem.
-pub simd fn Undoer.load(edit self, later: Boards) {
-  simd512.enable()
-  @later = later
-  @found_count = 0
+pub inline fn Undoer.candidates(self) -> [Candidate] { @queue.candidates[..@queue.size] }
 
-  // Falling to one edge and then to the other is the same as falling straight to the other.
-  for lane in 0..lane_count { @flipped.set(lane, later.get(lane).flipped()) }
+// Finds the wanted candidates for boards that have no floating gems. Returns how many there were to
+// choose from, which is one for each hole in each color.
+pub fn Undoer.undo(
+  edit self,
+  later: Boards,
+  straight: Surcharges,
+  reversing: Surcharges,
+  terms: Terms,
+) -> Int {
+  flipped = @bases.load(later)
+  (@queue.size, @queue.most) = (0, 0)
+  count = @enqueue(later, false, straight, terms) + @enqueue(flipped, true, reversing, terms)
+  size = spread(edit @queue.candidates, edit @queue.anchors, @queue.size)
+  @queue.size = price(edit @queue.candidates, @queue.anchors, size, @bases, terms)
+  count
 }
 
-pub inline fn Undoer.candidates(self) -> [Candidate] { @found[..@found_count] }
+// Returns the boards flipped. Falling to one edge and then to the other is the same as falling
+// straight to the other, so flipping undoes a flip.
+simd fn Bases.load(edit self, later: Boards) -> Boards {
+  simd512.enable()
+  var flipped = Boards {}
+  for lane in 0..lane_count { flipped.set(lane, later.get(lane).flipped()) }
+  @set(0, later)
+  @set(lane_count, flipped)
+  flipped
+}
 
-// Adds the wanted candidates whose clear reverses gravity, or those whose clear doesn't. Returns
-// how many there were to choose from, which is one for each hole in each color.
-pub fn Undoer.add_candidates(
+inline fn Bases.set(edit self, first: Int, boards: Boards) {
+  for lane in 0..lane_count {
+    @ones[first + lane] = boards.ones[lane]
+    @twos[first + lane] = boards.twos[lane]
+    @fours[first + lane] = boards.fours[lane]
+  }
+}
+
+// Queues each shape in each color, with all of its anchors.
+fn Undoer.enqueue(
   edit self,
+  bases: Boards,
   reverses: Bool,
   surcharges: Surcharges,
   terms: Terms,
 ) -> Int {
   if surcharges.all(it => it == barred) { return 0 }
 
-  bases = if reverses { @flipped } else { @later }
   holes.find(bases, edit @anchors)
-  hole_count = keep_affordable(edit @anchors, bases, surcharges, terms.limit)
+  (hole_count, is_any_left) = keep_affordable(edit @anchors, bases, surcharges, terms.limit)
   if terms.must_be_droppable { keep_droppable(edit @anchors, bases) }
 
-  listed = @list_holes()
-  for first in 0..listed by batch_size {
-    size = min(batch_size, listed - first)
-    @batch.open(bases, surcharges, @places[first..], @bits[first..], size)
-    @found.grow_to(@found_count + 4 * size, 0)
-    @found_count += @batch.color(size, reverses, terms, edit @found[@found_count..])
+  count = hole_count * (if reverses { 1 } else { Gem.all.size - 1 })
+  if not is_any_left { return count }
+
+  @queue.make_room(count)
+  for gem in Gem.all {
+    if (gem == flip_gem) != reverses { continue }
+    keep_apart(@anchors, bases, u64(gem.code), edit @colored)
+    @queue.size = append(
+      edit @queue.candidates,
+      edit @queue.anchors,
+      @queue.size,
+      @colored,
+      blanks[Int(gem)],
+      surcharges,
+    )
   }
 
-  hole_count * (if reverses { 1 } else { Gem.all.size - 1 })
+  count
 }
 
-// Drops the holes whose skyline alone costs too much. Returns how many there were before.
+// Drops the holes whose skyline alone costs too much. Returns how many there were before, and
+// whether any is left.
 simd fn keep_affordable(
   edit anchors: Anchors,
   bases: Boards,
   surcharges: Surcharges,
   limit: u32,
-) -> Int {
+) -> (Int, Bool) {
   simd512.enable()
-  var counts: Row = [0; lane_count]
+  var counts: Row = [0; lane_count], left: Row = [0; lane_count]
   for lane in 0..lane_count {
     most_steps = (Int(limit) - 1 -% Int.wrap(surcharges[lane])) >> step_bits
     skyline = Skyline.of(bases.get(lane).occupied(), most_steps)
-    var count: u64 = 0
+    var count: u64 = 0, kept: u64 = 0
     each_shape((index, shape) => {
       count = count +% u64(anchors[lane_count * index + lane].count_ones())
       anchors[lane_count * index + lane] &= skyline.affordable(shape)
+      kept |= anchors[lane_count * index + lane]
     })
 
     counts[lane] = if surcharges[lane] == barred { 0 } else { count }
+    left[lane] = kept
   }
 
   var total: u64 = 0
   for count in counts { total = total +% count }
-  Int(total)
+  (Int(total), rows.lanes_where(lane => left[lane] != 0) != 0)
 }
 
 // Keeps the holes that lift nothing in some column, so that the player can fill them.
@@ -139,177 +178,125 @@ simd fn keep_droppable(edit anchors: Anchors, bases: Boards) {
   }
 }
 
-// Moves the anchors to `places` and `bits`, and returns how many there are. `places` is also a
-// queue: a word gives up one bit, and goes to the back if it has more.
-simd fn Undoer.list_holes(edit self) -> Size {
+// Copies the holes that touch no gem of a color, since that would vanish with the new group.
+simd fn keep_apart(anchors: Anchors, bases: Boards, code: u64, edit apart: Anchors) {
   simd512.enable()
-  var count: Size = 0, done: Size = 0
-  for first in 0..@anchors.size by lane_count {
-    rows.append_where(edit @places, edit count, u8(first), lane => @anchors[first + lane] != 0)
+  for lane in 0..lane_count {
+    gems = bases.get(lane).cells_with(code)
+    each_shape((index, shape) => {
+      apart[lane_count * index + lane] =
+        anchors[lane_count * index + lane] & ~holes.touching(shape, gems)
+    })
+  }
+}
+
+simd fn append(
+  edit candidates: [Candidate],
+  edit anchors: [Cells],
+  old_size: Size,
+  added: Anchors,
+  shaped: [Candidate; shape_count],
+  surcharges: Surcharges,
+) -> Size {
+  require anchors.size == candidates.size
+
+  simd512.enable()
+  var size = old_size
+  in_lanes = rows.of(lane => candidate.in_lane(surcharges[lane], lane))
+  for index, blank in shaped {
+    cells = rows.load(added, lane_count * index)
+    push(edit candidates, edit anchors, edit size, rows.of(lane => blank | in_lanes[lane]), cells)
   }
 
-  while done < count {
-    place = @places[done]
-    word = @anchors[place]
-    rest = word & (word -% 1)
-    @anchors[place] = rest
-    @places[count] = place
-    @bits[done] = u8(word.trailing_zeros())
-    count += Int(rest != 0)
+  size
+}
+
+// Queues the lanes that have any anchors.
+inline fn push(
+  edit candidates: [Candidate],
+  edit anchors: [Cells],
+  edit size: Size,
+  row: Row,
+  cells: Row,
+) {
+  lanes = rows.lanes_where(lane => cells[lane] != 0)
+  rows.store(edit candidates, size, rows.pack(row, lanes))
+  rows.store(edit anchors, size, rows.pack(cells, lanes))
+  size += lanes.count_ones()
+}
+
+// Gives every anchor a place of its own, by queuing each candidate again without its first.
+simd fn spread(edit candidates: [Candidate], edit anchors: [Cells], old_size: Size) -> Size {
+  require anchors.size == candidates.size
+
+  simd512.enable()
+  var size = old_size, done: Size = 0
+  while done + lane_count <= size {
+    cells = rows.load(anchors, done)
+    rest = rows.of(lane => cells[lane] & (cells[lane] -% 1))
+    row = rows.load(candidates, done)
+    push(edit candidates, edit anchors, edit size, row, rest)
+    done += lane_count
+  }
+
+  while done < size {
+    rest = anchors[done] & (anchors[done] -% 1)
+    (candidates[size], anchors[size]) = (candidates[done], rest)
+    size += Int(rest != 0)
     done += 1
   }
 
-  count
+  size
 }
 
-simd fn Batch.open(
-  edit self,
-  bases: Boards,
-  surcharges: Surcharges,
-  places: [u8],
-  bits: [u8],
-  size: Int,
-) {
-  require size <= batch_size, size + lane_count <= places.size, size + lane_count <= bits.size
+// Adds each candidate's cost to it, and keeps those that are under the limit.
+simd fn price(
+  edit candidates: [Candidate],
+  anchors: [Cells],
+  size: Size,
+  bases: Bases,
+  terms: Terms,
+) -> Size {
+  require anchors.size == candidates.size, size + lane_count <= anchors.size
 
   simd512.enable()
-  for row in 0..(size + lane_count - 1) / lane_count {
-    for k in 0..lane_count {
-      at = lane_count * row + k
-      candidate = (u64(places[at]) << 32) | (u64(bits[at]) << 40)
-      hole = Hole.of(candidate)
-      opened = hole.open(bases.get(lane_of(candidate)))
-      steps = costs.skyline_steps(opened.occupied() | hole.cells)
-      (@ones[at], @twos[at], @fours[at]) = (opened.ones, opened.twos, opened.fours)
-      @groups[at] = hole.cells
-      @candidates[at] = candidate +% surcharges[lane_of(candidate)] +% (steps <<% step_bits)
-      @neighbors[at] = u8.wrap(colors_in(opened, columns.around(hole.cells)))
-    }
-  }
-}
-
-inline fn colors_in(board: Board, cells: Cells) -> u64 {
-  var colors: u64 = 0
-  each_gem(gem => {
-    colors |= if board.cells_of(gem) & cells != 0 { u64(1) << gem.code } else { 0 }
-  })
-
-  colors
-}
-
-// It's written out so that each call has a constant gem.
-inline fn each_gem(visit: fn(Gem)) {
-  visit(:red)
-  visit(:yellow)
-  visit(:green)
-  visit(:blue)
-  visit(:purple)
-}
-
-// Fills each hole with each color that it doesn't touch, and writes the candidates that cost less
-// than the limit. Returns how many those are.
-simd fn Batch.color(
-  edit self,
-  size: Int,
-  reverses: Bool,
-  terms: Terms,
-  edit found: [Candidate],
-) -> Size {
-  require 0 <= size <= batch_size
-
   Terms { noise, limit, .. } = terms
-  var count: Size = 0
-  each_gem(gem => {
-    if (gem == flip_gem) != reverses { return }
-    var picked: Size = 0
-    for first in 0..size by lane_count {
-      touching = @neighbors.load_le64(first) >> gem.code
-      rows.append_lanes(
-        edit @picks,
-        edit picked,
-        u8(first),
-        u8(((~touching & floor) *% 0x0102_0408_1020_4080) >> 56)
-          & u8(0xff >> max(0, first + 8 - size)),
-      )
-    }
+  var kept: Size = 0
+  for first in 0..size by lane_count {
+    (row, cells) = (rows.load(candidates, first), rows.load(anchors, first))
+    priced = rows.of(lane => {
+      placed = candidate.at_first(row[lane], cells[lane])
+      board = candidate.push_into(placed, bases.get(base_of(row[lane])))
+      placed +% costs.board_cost(board, noise)
+    })
 
-    for at in @picks[..picked] {
-      opened = Board { ones: @ones[at], twos: @twos[at], fours: @fours[at] }
-      candidate =
-        @candidates[at] +% (u64(gem.code) << 48) +% noise.on(opened.with_gems(gem, @groups[at]))
-      found[count] = candidate
-      count += Int(cost_of(candidate) < limit)
-    }
-  })
+    lanes = rows.lanes_where(lane => priced[lane] & 0xffff_ffff < u64(limit))
+      & rows.first_lanes(size - first)
+    rows.store(edit candidates, kept, rows.pack(priced, lanes))
+    kept += lanes.count_ones()
+  }
 
-  count
-}
-
-// A shape lifts each of its columns by one cell, or by the most that it lifts any.
-data Hole { cells: Cells, by_one: Cells, by_most: Cells, most: Int }
-
-// For each shape, the whole of the columns that it lifts by more than one cell, and by how many.
-const tall_columns: [u32; 32] = shape_table(shape => {
-  shape.in_any_column(column => if shape.lift(column) > 1 {
-    u64(0xff) << (side * column)
-  } else {
-    0
-  })
-})
-
-const most_lifts: [u32; 32] =
-  shape_table(shape => u64(max(shape.lift(0), max(shape.lift(1), shape.lift(2)))))
-
-const cells_of_shapes: [u32; 32] = shape_table(shape => shape.cells)
-
-// A table of this size is read by a shuffle.
-fn shape_table(entry: fn(Shape) -> u64) -> [u32; 32] {
-  var entries: [u32; 32] = [0; 32]
-  for index, cells in shapes.shape_cells { entries[index] = u32(entry(Shape { cells })) }
-  entries
-}
-
-inline fn Hole.of(candidate: Candidate) -> Hole {
-  shape = Int((candidate >> 35) & 31)
-  anchor = Int((candidate >> 40) & 63)
-  cells = u64(cells_of_shapes[shape]) <<% anchor
-  tall = u64(tall_columns[shape]) <<% (anchor & 56)
-  lifted = columns.at_or_above(cells)
-  Hole { cells, by_one: lifted & ~tall, by_most: lifted & tall, most: Int(most_lifts[shape] & 7) }
-}
-
-// This is bit deposit, in one hop.
-inline fn Hole.open(self, board: Board) -> Board {
-  board.map_planes(
-    plane => ((plane & ~@by_most) +% (plane & @by_one)) | ((plane & @by_most) <<% (@most & 7))
-  )
+  kept
 }
 
 // Returns the boards for eight of the candidates. Each is played forward, to check that just its
 // new group vanishes, and that the rest falls into the later board.
 pub simd fn Undoer.boards_of(self, candidates: Row) -> Boards {
   simd512.enable()
-  var boards = Boards {}, faults: Cells = 0
+  var boards = Boards {}, faults: Row = [0; lane_count]
   for k in 0..lane_count {
-    candidate = candidates[k]
-    (later, flipped) = (@later.get(lane_of(candidate)), @flipped.get(lane_of(candidate)))
-    base = Board {
-      ones: if is_reversal(candidate) { flipped.ones } else { later.ones },
-      twos: if is_reversal(candidate) { flipped.twos } else { later.twos },
-      fours: if is_reversal(candidate) { flipped.fours } else { later.fours },
-    }
-
-    hole = Hole.of(candidate)
-    board = hole.open(base).with_code(candidate >> 48, hole.cells)
+    base = @bases.get(base_of(candidates[k]))
+    board = candidate.push_into(candidates[k], base)
     boards.set(k, board)
 
-    fallen = board.without(hole.cells).settled()
-    faults |= (board.groups() ^ hole.cells)
+    group = candidate.group_of(candidates[k])
+    fallen = board.without(group).settled()
+    faults[k] = (board.groups() ^ group)
       | (fallen.ones ^ base.ones)
       | (fallen.twos ^ base.twos)
       | (fallen.fours ^ base.fours)
   }
 
-  if faults != 0 { panic("an undone clear didn't play forward") }
+  if rows.lanes_where(k => faults[k] != 0) != 0 { panic("an undone clear didn't play forward") }
   boards
 }

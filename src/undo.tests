@@ -14,18 +14,24 @@ fn earlier_boards(
   later: Board,
   reverses: Bool,
   terms: Terms = all_wanted,
-  lane: Lane = 0,
+  lane: rows.Lane = 0,
 ) -> List<Board> {
   var undoer = Undoer.new(), boards = Boards {}, surcharges = [barred; lane_count]
   boards.set(lane, later)
   surcharges[lane] = 0
-  undoer.load(boards)
-  _ = undoer.add_candidates(reverses, surcharges, terms)
+  none_wanted = [barred; lane_count]
+  (straight, reversing) = if reverses {
+    (none_wanted, surcharges)
+  } else {
+    (surcharges, none_wanted)
+  }
+
+  _ = undoer.undo(boards, straight, reversing, terms)
 
   gravity = if reverses { later.gravity.reversed() } else { later.gravity }
-  undoer.candidates().map(candidate => {
-    board = Board { ..undoer.boards_of([candidate; lane_count]).get(0), gravity }
-    expect cost_of(candidate) == plain_search.board_cost(board, terms.noise)
+  undoer.candidates().map(found => {
+    board = Board { ..undoer.boards_of([found; lane_count]).get(0), gravity }
+    expect candidate.cost_of(found) == plain_search.board_cost(board, terms.noise)
     board
   })
 }
@@ -68,7 +74,7 @@ test "a limit leaves out just the boards that cost as much or more" (
   seed: u32,
   reverses: Bool,
   must_be_droppable: Bool,
-  lane: Lane,
+  lane: rows.Lane,
 ) {
   later = plain.resting_grid(seed).board()
   noise = Noise { salt: seed, mask: if seed % 2 == 0 { 0 } else { 0x3f_ffff } }
