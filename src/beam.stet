@@ -7,8 +7,13 @@ import ./forecast { Forecast, Quota, band_of }
 import ./round { Breeder, Node, Round }
 import ./rows { lane_count }
 
-// A shard has a list from each shard of the round before, which makes it a fair sample of the beam.
-type Shard = List<List<Node>>
+// Nodes are kept in pages of one size, so that children fit the memory that their parents free.
+const page_size = 64
+
+type Page = List<Node>
+
+// A shard has pages from each shard of the round before, which makes it a fair sample of the beam.
+type Shard = List<Page>
 
 pub type Beam {
   pub readonly round: Round,
@@ -34,10 +39,9 @@ pub fn Beam.next(take self, beam_width: Int, plan: Plan) -> Beam? {
   quota = Quota { beam_width, parents: size, brood_size, caution: plan.caution }
 
   var litters = List<Litter>()
-  for lists in take shards { litters.push(Litter { lists }) }
-  litters.parallel_each((index, edit litter) => {
-    parents = members(replace(edit litter.lists, []), before, last)
-    litter = breed(parents, round, quota, plan.shard_count, index)
+  for pages in take shards { litters.push(Litter { pages }) }
+  litters.parallel_each((_, edit litter) => {
+    litter = breed(members(replace(edit litter.pages, []), before, last), round, quota, plan)
   })
 
   (kept, last_kept) = try find_cut(litters, round, beam_width)
@@ -55,56 +59,78 @@ pub fn Beam.into_nodes(take self) -> List<Node> {
   Beam { round, size, shards, last, .. } = take self
   var nodes = List<Node>()
   nodes.reserve(size)
-  for shard in take shards { nodes.extend(members(shard, round, last)) }
+  for shard in take shards {
+    for page in members(shard, round, last) { nodes.extend(page) }
+  }
+
   parallel.sort_with(edit nodes, (a, b) => round.precedes(a, b))
   nodes
 }
 
-fn members(take shard: Shard, round: Round, last: Node?) -> List<Node> {
-  var nodes = shard.pop() else return []
-  nodes.reserve(shard.sum(list => list.size))
-  for list in shard { nodes.extend(list) }
-  if last is some(end) { nodes.retain(node => not round.precedes(end, node)) }
-  nodes
+fn members(take shard: Shard, round: Round, last: Node?) -> Shard {
+  end = last else return shard
+  for edit page in shard { keep_where(edit page, node => not round.precedes(end, node)) }
+  shard
 }
 
-// A shard's children, dealt into a list for each of the next shards. It has all that cost less than
-// `limit`, and `counts` has how many of those are in each band.
-data Litter { lists: List<List<Node>>, limit: u32 = 0, counts: List<Int> = [], candidates: Int = 0 }
+// A shard's children. It has all that cost less than `limit`, and `counts` has how many of those
+// are in each band.
+data Litter { pages: List<Page>, limit: u32 = 0, counts: List<Int> = [], candidates: Int = 0 }
 
-fn breed(
-  parents: [Node],
-  round: Round,
-  quota: Quota,
-  shard_count: Int,
-  first_shard: Int,
-) -> Litter {
+// Past this many nodes, a list is left to grow by itself.
+const most_reserved = 1 << 16
+
+fn breed(take parents: Shard, round: Round, quota: Quota, plan: Plan) -> Litter {
   var breeder = Breeder.new(round, quota.brood_size), outlook = Forecast.new(quota)
-  var lists = List.filled(shard_count, List<Node>()), shard = first_shard, candidates = 0
-  var row = List<Node>(), children = List<Node>()
+  var children = List<Node>(), waiting = List<Node>(), bred = 0, candidates = 0
 
-  // Relatives are next to each other, so stride through the parents to get a fair sample early.
-  stride = scattering_stride(parents.size)
-  var at = 0, bred = 0
-  while bred < parents.size {
-    row.clear()
-    for _ in 0..min(lane_count, parents.size - bred) {
-      row.push(parents[at])
-      at += if at + stride < parents.size { stride } else { stride - parents.size }
+  // A list that grew to its size would leave a trail of smaller blocks behind.
+  children.reserve(min(quota.beam_width / plan.shard_count, most_reserved) * 5 / 4 + 4 * page_size)
+
+  while parents.pop() is some(page) {
+    waiting.extend(page)
+    while waiting.size >= lane_count or (parents.is_empty() and not waiting.is_empty()) {
+      (left, counted) = (max(waiting.size - lane_count, 0), children.size)
+      candidates += breeder.breed(waiting[left..], outlook.limit, edit children)
+      bred += waiting.size - left
+      waiting.truncate(left)
+
+      for child in children[counted..] { outlook.add(child.cost) }
+      outlook.tighten(bred)
     }
-
-    candidates += breeder.breed(row, outlook.limit, edit children)
-    for child in children {
-      outlook.add(child.cost)
-      lists[shard].push(child)
-      shard = if shard + 1 < shard_count { shard + 1 } else { 0 }
-    }
-
-    bred += row.size
-    outlook.tighten(bred)
   }
 
-  Litter { lists, limit: outlook.limit, counts: copy outlook.counts[..], candidates }
+  keep_where(edit children, child => child.cost < outlook.limit)
+  Litter {
+    pages: deal(children),
+    limit: outlook.limit,
+    counts: copy outlook.counts[..],
+    candidates,
+  }
+}
+
+// This is `retain`, with no branch.
+inline fn keep_where(edit nodes: List<Node>, is_kept: fn(Node) -> Bool) {
+  var kept: Size = 0
+  for at in 0..nodes.size {
+    node = nodes[at]
+    nodes[kept] = node
+    kept += Int(is_kept(node))
+  }
+
+  nodes.truncate(kept)
+}
+
+// Relatives are born together, so stride through them, to make each page a fair sample.
+fn deal(nodes: [Node]) -> List<Page> {
+  stride = scattering_stride(nodes.size)
+  var at = 0
+  nodes.chunks(page_size).map(chunk => {
+    List.filled_by(chunk.size, _ => {
+      at += stride - nodes.size * Int(at + stride >= nodes.size)
+      nodes[at]
+    })
+  })
 }
 
 // Returns a step of about the golden ratio of a ring, which comes to each place in it once.
@@ -136,8 +162,8 @@ fn find_cut(litters: [Litter], round: Round, beam_width: Int) -> (Int, Node?)? {
 
 fn Litter.in_band(self, band: Int) -> List<Node> {
   var nodes = List<Node>()
-  for list in @lists {
-    for node in list {
+  for page in @pages {
+    for node in page {
       if band_of(node.cost) == band { nodes.push(node) }
     }
   }
@@ -146,9 +172,12 @@ fn Litter.in_band(self, band: Int) -> List<Node> {
 }
 
 fn exchange(take litters: List<Litter>, shard_count: Int) -> List<Shard> {
-  var shards = List.filled(shard_count, List<List<Node>>())
+  var shards = List.filled(shard_count, List<Page>()), dealt = 0
   for litter in take litters {
-    for index, list in take litter.lists { shards[index].push(list) }
+    for page in take litter.pages {
+      shards[dealt % shard_count].push(page)
+      dealt += 1
+    }
   }
 
   shards

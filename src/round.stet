@@ -66,8 +66,14 @@ pub fn Breeder.new(round: Round, brood_size: Int) -> Breeder {
   Breeder { round, brood_size, pace_costs: arrays.filled_by(flips => round.pace_cost(flips)) }
 }
 
-// Returns each parent's first `brood_size` children, leaving out those that cost `limit` or more.
-pub fn Breeder.breed(edit self, parents: [Node], limit: u32, edit children: List<Node>) -> Int {
+// Adds the broods of up to eight parents to a list, leaving out the children that cost `limit`
+// or more. Returns how many candidates they were chosen from.
+pub simd fn Breeder.breed(
+  edit self,
+  parents: [Node],
+  limit: u32,
+  edit children: List<Node>,
+) -> Int {
   require parents.size <= lane_count
 
   var later = Boards {}, straight = [barred; lane_count], reversing = [barred; lane_count]
@@ -86,7 +92,6 @@ pub fn Breeder.breed(edit self, parents: [Node], limit: u32, edit children: List
 
   candidates = @undoer.undo(later, straight, reversing, terms)
 
-  children.clear()
   if broods.choose(@undoer.candidates(), @brood_size, edit @chosen) {
     @add_nodes(@chosen, parents, edit children)
   } else {
@@ -101,12 +106,22 @@ pub fn Breeder.breed(edit self, parents: [Node], limit: u32, edit children: List
   candidates
 }
 
-fn Breeder.add_nodes(self, candidates: [Candidate], parents: [Node], edit nodes: List<Node>) {
-  for chunk in candidates.chunks(lane_count) {
-    boards = @undoer.boards_of(arrays.filled_by(k => chunk[min(k, chunk.size - 1)]))
-    for k, candidate in chunk {
-      flips = parents[lane_of(candidate)].flips + u8(base_of(candidate) / lane_count)
-      nodes.push(Node.of(boards.get(k), flips, cost_of(candidate)))
+inline fn Breeder.add_nodes(
+  self,
+  candidates: [Candidate],
+  parents: [Node],
+  edit nodes: List<Node>,
+) {
+  // It's quicker to fill the last row with repeats, and then cut them off.
+  end = nodes.size + candidates.size
+  for first in 0..candidates.size by lane_count {
+    row = rows.of(k => candidates[min(first + k, candidates.size - 1)])
+    boards = @undoer.boards_of(row)
+    for k in 0..lane_count {
+      flips = parents[lane_of(row[k])].flips + u8(base_of(row[k]) / lane_count)
+      nodes.push(Node.of(boards.get(k), flips, cost_of(row[k])))
     }
   }
+
+  nodes.truncate(end)
 }

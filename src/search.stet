@@ -44,7 +44,7 @@ pub fn search(goal: Goal, beam_width: BeamWidth, salt: u64, company: Company = :
   shard_count = (beam_width / company.shard_size).clamp(1, most_shards)
 
   // Every shard's forecast has to hold, so each needs a wider margin when there are more.
-  caution = (9.0 + 2.0 * F64(shard_count).ln()).sqrt()
+  caution = (12.0 + 2.0 * F64(shard_count).ln()).sqrt()
   search_with(goal, beam_width, Noise { salt }, Plan { shard_count, caution })
 }
 
