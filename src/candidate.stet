@@ -1,8 +1,9 @@
 // A group of four that could be pushed into one of eight boards. All that's needed to build the
 // earlier board is packed in one word, so that vector code has no tables to look in.
+import cpu/simd512
 import ./board { Board, Gem, flip_gem }
 import ./columns { Cells }
-import ./rows { Lane, lane_count }
+import ./rows { Boards, Lane, Row, lane_count }
 import ./shapes { Shape }
 
 // The low half is its cost. The high half has its shape's cells, with the other fields between
@@ -31,23 +32,21 @@ pub fn of(shape: Shape, gem: Gem) -> Candidate {
 
 pub inline fn in_lane(it: Candidate, lane: Lane) -> Candidate { it | (u64(lane) << base_at) }
 
-// Puts a candidate at the first of some anchors.
-pub inline fn at_first(it: Candidate, anchors: Cells) -> Candidate {
-  it | (u64((~anchors & (anchors -% 1)).count_ones()) << anchor_at)
-}
+pub inline fn anchored(it: Candidate, bit: u64) -> Candidate { it | (bit <<% anchor_at) }
 
 pub inline fn cost_of(it: Candidate) -> u32 { u32.wrap(it) }
 pub inline fn base_of(it: Candidate) -> Base { Int((it >> base_at) & 15) }
 pub inline fn lane_of(it: Candidate) -> Lane { Int((it >> base_at) & 7) }
 
-pub inline fn group_of(it: Candidate) -> Cells {
-  ((it >> shape_at) & shape_mask) <<% Int((it >> anchor_at) & 63)
+pub inline fn group_of(it: Candidate) -> Cells { group_at(it, it >> anchor_at) }
+
+pub inline fn group_at(it: Candidate, anchor: u64) -> Cells {
+  ((it >> shape_at) & shape_mask) <<% Int(anchor & 63)
 }
 
 // Returns the base with the group in it. This is bit deposit, made short by the fact that a shape
 // lifts each column by one cell, or else by the most that it lifts any.
-pub inline fn push_into(it: Candidate, base: Board) -> Board {
-  group = group_of(it)
+pub inline fn push_into(it: Candidate, group: Cells, base: Board) -> Board {
   lifted = columns.at_or_above(group)
   lifted_most = columns.at_or_above(group & (group >> 1))
   opened = base.map_planes(plane => {
@@ -56,4 +55,36 @@ pub inline fn push_into(it: Candidate, base: Board) -> Board {
   })
 
   opened.without(group).with_code(it >> code_at, group)
+}
+
+pub data Bases {
+  ones: [Cells; 2 * lane_count] = [0; 2 * lane_count],
+  twos: [Cells; 2 * lane_count] = [0; 2 * lane_count],
+  fours: [Cells; 2 * lane_count] = [0; 2 * lane_count],
+}
+
+// Returns the boards flipped. Falling to one edge and then to the other is the same as falling
+// straight to the other, so flipping undoes a flip.
+pub simd fn Bases.load(edit self, later: Boards) -> Boards {
+  simd512.enable()
+  var flipped = Boards {}
+  for lane in 0..lane_count { flipped.set(lane, later.get(lane).flipped()) }
+  @set(0, later)
+  @set(lane_count, flipped)
+  flipped
+}
+
+inline fn Bases.set(edit self, first: Int, boards: Boards) {
+  rows.store(edit @ones, first, boards.ones)
+  rows.store(edit @twos, first, boards.twos)
+  rows.store(edit @fours, first, boards.fours)
+}
+
+// Returns each candidate's base.
+pub inline fn Bases.choose(self, candidates: Row) -> Boards {
+  Boards {
+    ones: rows.of(lane => @ones[base_of(candidates[lane])]),
+    twos: rows.of(lane => @twos[base_of(candidates[lane])]),
+    fours: rows.of(lane => @fours[base_of(candidates[lane])]),
+  }
 }

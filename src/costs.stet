@@ -11,16 +11,17 @@ pub const step_cost = 1 << step_bits
 // More than anything costs.
 pub const no_limit = 1024 * step_cost
 
-pub inline fn skyline_steps(occupied: Cells) -> u64 {
+pub inline fn skyline_cost(board: Board) -> u64 { skyline_steps(board.occupied()) << step_bits }
+
+inline fn skyline_steps(occupied: Cells) -> u64 {
   u64(((occupied ^ (occupied >> side)) <<% side).count_ones())
 }
 
 // Tests use a mask of fewer bits, to make costs tie.
 pub data Noise { salt: u64, mask: u64 = 16 * step_cost - 1 }
 
-pub inline fn board_cost(board: Board, noise: Noise) -> u64 {
-  hash = mix_low(mix(mix(noise.salt ^ board.ones) ^ board.twos) ^ board.fours)
-  (skyline_steps(board.occupied()) << step_bits) +% (hash & noise.mask)
+pub inline fn Noise.on(self, board: Board) -> u64 {
+  mix_low(mix(mix(@salt ^ board.ones) ^ board.twos) ^ board.fours) & @mask
 }
 
 // The halves of 2^64 over the golden ratio.

@@ -50,7 +50,7 @@ fn Round.parent_of(self, child: Node) -> Node {
   earlier = @board_of(child)
   board = earlier.cleared(earlier.groups())
   flips = child.flips - u8(Int(earlier.is_reversal(earlier.groups())))
-  Node.of(board, flips, u32(@pace_cost(flips) + costs.board_cost(board, @noise)))
+  Node.of(board, flips, u32(@pace_cost(flips) + costs.skyline_cost(board) + @noise.on(board)))
 }
 
 // Makes a round's nodes from those of the round before.
@@ -62,7 +62,7 @@ pub type Breeder {
   chosen: List<Candidate> = [],
 }
 
-pub fn Breeder.new(round: Round, brood_size: Int) -> Breeder {
+pub inline fn Breeder.new(round: Round, brood_size: Int) -> Breeder {
   Breeder { round, brood_size, pace_costs: arrays.filled_by(flips => round.pace_cost(flips)) }
 }
 
@@ -92,7 +92,7 @@ pub simd fn Breeder.breed(
 
   candidates = @undoer.undo(later, straight, reversing, terms)
 
-  if broods.choose(@undoer.candidates(), @brood_size, edit @chosen) {
+  if broods.choose(@undoer.candidates, @brood_size, edit @chosen) {
     @add_nodes(@chosen, parents, edit children)
   } else {
     for lane in 0..parents.size {

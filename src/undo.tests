@@ -29,7 +29,7 @@ fn earlier_boards(
   _ = undoer.undo(boards, straight, reversing, terms)
 
   gravity = if reverses { later.gravity.reversed() } else { later.gravity }
-  undoer.candidates().map(found => {
+  undoer.candidates.map(found => {
     board = Board { ..undoer.boards_of([found; lane_count]).get(0), gravity }
     expect candidate.cost_of(found) == plain_search.board_cost(board, terms.noise)
     board
@@ -86,4 +86,18 @@ test "a limit leaves out just the boards that cost as much or more" (
   limit = u32(plain_search.board_cost(on_the_edge, noise) + rng.below(2))
   expect Set.of(earlier_boards(later, reverses, Terms { noise, limit, must_be_droppable }, lane))
     == Set.of(boards.filter(it => plain_search.board_cost(it, noise) < limit))
+}
+
+test "eight boards have more candidates than the queue holds, and none is lost" (seed: u32) {
+  later = List.filled_by(lane_count, lane => plain.resting_grid(seed +% u32(lane)).board())
+  var undoer = Undoer.new(), boards = Boards {}
+  for lane, board in later { boards.set(lane, board) }
+  _ = undoer.undo(boards, [0; lane_count], [0; lane_count], all_wanted)
+
+  for lane, board in later {
+    found = undoer.candidates.filter(it => candidate.lane_of(it) == lane)
+    expected = [false, true].flat_map(reverses => plain_search.earlier(board, reverses).boards)
+    expect found.map(it => Int(candidate.cost_of(it))).sorted()
+      == expected.map(it => plain_search.board_cost(it, all_wanted.noise)).sorted()
+  }
 }
