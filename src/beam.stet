@@ -1,5 +1,5 @@
 // The boards that a search keeps from one round to the next. They're never sorted or gathered in
-// one place: each shard is bred on its own, and frees its parents as soon as it's done.
+// one place: each shard is bred on its own, and its children take its place.
 import parallel
 import ./broods
 import ./costs
@@ -7,7 +7,7 @@ import ./forecast { Forecast, Quota, band_of }
 import ./round { Breeder, Node, Round }
 import ./rows { lane_count }
 
-// Nodes are kept in pages of one size, so that children fit the memory that their parents free.
+// Nodes are kept in pages of one size, so that children can take over their parents' pages.
 const page_size = 64
 
 type Page = List<Node>
@@ -85,11 +85,11 @@ fn breed(take parents: Shard, round: Round, quota: Quota, plan: Plan) -> Litter 
   var children = List<Node>(), waiting = List<Node>(), bred = 0, candidates = 0
 
   // A list that grew to its size would leave a trail of smaller blocks behind.
-  children.reserve(min(quota.beam_width / plan.shard_count, most_reserved) * 5 / 4 + 4 * page_size)
+  children.reserve(2 * min(quota.beam_width / plan.shard_count, most_reserved))
 
-  while parents.pop() is some(page) {
+  for index, page in parents {
     waiting.extend(page)
-    while waiting.size >= lane_count or (parents.is_empty() and not waiting.is_empty()) {
+    while waiting.size >= lane_count or (index == parents.size - 1 and not waiting.is_empty()) {
       (left, counted) = (max(waiting.size - lane_count, 0), children.size)
       candidates += breeder.breed(waiting[left..], outlook.limit, edit children)
       bred += waiting.size - left
@@ -102,7 +102,7 @@ fn breed(take parents: Shard, round: Round, quota: Quota, plan: Plan) -> Litter 
 
   keep_where(edit children, child => child.cost < outlook.limit)
   Litter {
-    pages: deal(children),
+    pages: deal(children, parents),
     limit: outlook.limit,
     counts: copy outlook.counts[..],
     candidates,
@@ -122,15 +122,23 @@ inline fn keep_where(edit nodes: List<Node>, is_kept: fn(Node) -> Bool) {
 }
 
 // Relatives are born together, so stride through them, to make each page a fair sample.
-fn deal(nodes: [Node]) -> List<Page> {
+fn deal(nodes: [Node], take pages: List<Page>) -> List<Page> {
+  count = nodes.size.ceil_div(page_size)
+  pages.truncate(count)
+  pages.grow_to(count, [])
+
   stride = scattering_stride(nodes.size)
   var at = 0
-  nodes.chunks(page_size).map(chunk => {
-    List.filled_by(chunk.size, _ => {
+  for index, edit page in pages {
+    page.clear()
+    page.reserve(page_size)
+    for _ in 0..min(page_size, nodes.size - page_size * index) {
+      page.push(nodes[at])
       at += stride - nodes.size * Int(at + stride >= nodes.size)
-      nodes[at]
-    })
-  })
+    }
+  }
+
+  pages
 }
 
 // Returns a step of about the golden ratio of a ring, which comes to each place in it once.
