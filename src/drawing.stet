@@ -15,39 +15,47 @@ pub data Marks { cells: Cells = 0, symbol: Char = '*' }
 
 pub type Ink = plain | colored
 
-// Returns the rows between two edges, and then the columns' numbers. The edge that gravity pulls
-// toward is a double line.
-pub fn draw(board: Board, marks: Marks = Marks {}, ink: Ink = :plain) -> List<Text> {
-  (top, bottom) = match board.gravity {
-    :down => (open_line, floor_line)
-    :up => (floor_line, open_line)
+// Adds one line of a drawing to a text. The lines are the rows between two edges, and then the
+// columns' numbers. The edge that gravity pulls toward is a double line.
+pub fn draw_line(edit text: Text, line: Int, board: Board, marks: Marks, ink: Ink) {
+  if 1 <= line <= side {
+    draw_level(edit text, board, level_of(line - 1, board.gravity), marks, ink)
+  } else if line == height - 1 {
+    text.add(column_numbers)
+  } else {
+    is_floor = (line == 0) == (board.gravity is :up)
+    text.add(if is_floor { floor_line } else { open_line })
   }
-
-  var lines: List<Text> = [top]
-  for row in 0..side {
-    lines.push(draw_level(board, level_of(row, board.gravity), marks, ink))
-  }
-
-  lines.push(bottom)
-  lines.push(column_numbers)
-  lines
 }
 
-fn draw_level(board: Board, level: Level, marks: Marks, ink: Ink) -> Text {
-  List
-    .filled_by(side, column => {
-      gem = board.gem_at(column, level) else return "."
+pub fn draw(board: Board, marks: Marks = Marks {}, ink: Ink = :plain) -> List<Text> {
+  List.filled_by(height, line => {
+    var text = ""
+    draw_line(edit text, line, board, marks, ink)
+    text
+  })
+}
+
+fn draw_level(edit text: Text, board: Board, level: Level, marks: Marks, ink: Ink) {
+  for column in 0..side {
+    if column > 0 { text.push(' ') }
+    if board.gem_at(column, level) is some(gem) {
       is_marked = marks.cells & columns.cell(column, level) != 0
-      draw_gem(gem, if is_marked { marks.symbol } else { none }, ink)
-    })
-    .join(" ")
+      draw_gem(edit text, gem, if is_marked { marks.symbol } else { none }, ink)
+    } else {
+      text.push('.')
+    }
+  }
 }
 
 // In color, a mark is drawn in reverse video, so that the whole group lights up.
-fn draw_gem(gem: Gem, mark: Char?, ink: Ink) -> Text {
+fn draw_gem(edit text: Text, gem: Gem, mark: Char?, ink: Ink) {
   symbol = mark else gem.letter
-  if ink is :plain { return "{symbol}" }
-  "\u{1b}[{if mark is none { 1 } else { 7 }};{ansi_color(gem)}m{symbol}\u{1b}[0m"
+  match ink {
+    :plain => text.push_char(symbol)
+    :colored =>
+      text.add("\u{1b}[{if mark is none { 1 } else { 7 }};{ansi_color(gem)}m{symbol}\u{1b}[0m")
+  }
 }
 
 table ansi_color(gem: Gem) -> Int {

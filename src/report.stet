@@ -7,6 +7,7 @@ import ./puzzle { Puzzle }
 // Four frames fit side by side in 80 columns.
 const frames_per_row = 4
 const gutter = 5
+const gap: Text = " ".repeat(gutter)
 
 data Frame { caption: Text, board: Board, marks: Marks = Marks {} }
 
@@ -62,10 +63,14 @@ fn clear_text(board: Board, vanishing: Cells) -> Text {
 
 fn side_by_side(row: [Frame], ink: Ink) -> Text {
   captions = row.map(frame => frame.caption.pad_end(drawing.width + gutter)).join("")
-  pictures = row.map(frame => drawing.draw(frame.board, frame.marks, ink))
   var text = "{captions.trim_end()}\n"
   for line in 0..drawing.height {
-    text.add("{pictures.map(picture => picture[line]).join(" ".repeat(gutter))}\n")
+    for index, frame in row {
+      if index > 0 { text.add(gap) }
+      drawing.draw_line(edit text, line, frame.board, frame.marks, ink)
+    }
+
+    text.push('\n')
   }
 
   text
