@@ -16,11 +16,15 @@ pub fn best_puzzle(boards: [Board], goal: Goal, used_starts: Set<Board>) -> Puzz
     order = -(64 * opening.board + opening.bit)
     if (true, Int(opening.live_drops) - 1, order) < best_merit { break }
 
-    puzzle = take_back(boards[opening.board], opening.bit, goal)
+    // With one clear, every live drop is an answer.
+    if goal.clears == 1 and (opening.live_drops == 1, 0, order) < best_merit { continue }
+
+    (start, trigger) = take_back(boards[opening.board], opening.bit, goal)
+    if used_starts.has(start) { continue }
+    puzzle =
+      Puzzle.of(start, trigger) else panic("a board with one group rests without one of its gems")
     merit = (puzzle.has_one_answer(), puzzle.decoy_count(), order)
-    if merit > best_merit and not used_starts.has(puzzle.start) {
-      (best, best_merit) = (puzzle, merit)
-    }
+    if merit > best_merit { (best, best_merit) = (puzzle, merit) }
   }
 
   best
@@ -74,13 +78,11 @@ simd fn count_live_drops(starts: Boards) -> [Int; lane_count] {
   counts
 }
 
-fn take_back(board: Board, bit: Int, goal: Goal) -> Puzzle {
+fn take_back(board: Board, bit: Int, goal: Goal) -> (Board, Drop) {
   // An empty finish is the same either way up, so the player can start with gravity pulling down.
   gravity = if goal.finish.occupied() == 0 { Gravity.down } else { board.gravity }
 
   (column, level) = (bit / side, bit % side)
   gem = board.gem_at(column, level) else panic("a group's cells hold gems")
-  start = Board { ..board.without(columns.cell(column, level)), gravity }
-  Puzzle.of(start, Drop { gem, column })
-    else panic("a board with one group rests without one of its gems")
+  (Board { ..board.without(columns.cell(column, level)), gravity }, Drop { gem, column })
 }
