@@ -32,7 +32,10 @@ pub fn of(shape: Shape, gem: Gem) -> Candidate {
 
 pub inline fn in_lane(it: Candidate, lane: Lane) -> Candidate { it | (u64(lane) << base_at) }
 
-pub inline fn anchored(it: Candidate, bit: u64) -> Candidate { it | (bit <<% anchor_at) }
+// Gives a candidate its anchor, and a new cost.
+pub inline fn placed(it: Candidate, anchor: u64, cost: u64) -> Candidate {
+  (it & ~u64(u32.max_value())) | (anchor << anchor_at) | cost
+}
 
 pub inline fn cost_of(it: Candidate) -> u32 { u32.wrap(it) }
 pub inline fn base_of(it: Candidate) -> Base { Int((it >> base_at) & 15) }
@@ -50,7 +53,7 @@ pub inline fn push_into(it: Candidate, group: Cells, base: Board) -> Board {
   lifted = columns.at_or_above(group)
   lifted_most = columns.at_or_above(group & (group >> 1))
   opened = base.map_planes(plane => {
-    by_one = (plane & ~lifted) | ((plane +% plane) & lifted)
+    by_one = (plane & ~lifted) | ((plane <<% 1) & lifted)
     (by_one & ~lifted_most) | ((plane <<% Int(it >> lift_at)) & lifted_most)
   })
 

@@ -52,7 +52,7 @@ pub inline fn at_or_below(cells: Cells) -> Cells {
 // The ceiling stops each column's borrow.
 pub inline fn at_or_above(cells: Cells) -> Cells {
   capped = cells | ceiling
-  cells | ~(capped ^ (capped -% floor))
+  cells | ~(capped ^ (capped - floor))
 }
 
 // Returns the columns that stand on some cells of the floor.
@@ -77,9 +77,9 @@ pub inline fn around(cells: Cells) -> Cells {
 
 // Counts each column's cells, in that column's byte.
 pub inline fn heights(cells: Cells) -> u64 {
-  pairs = cells -% ((cells >> 1) & (0x55 * floor))
-  fours = (pairs & (0x33 * floor)) +% ((pairs >> 2) & (0x33 * floor))
-  (fours +% (fours >> 4)) & (0x0f * floor)
+  pairs = cells - ((cells >> 1) & (0x55 * floor))
+  fours = (pairs & (0x33 * floor)) + ((pairs >> 2) & (0x33 * floor))
+  (fours + (fours >> 4)) & (0x0f * floor)
 }
 
 // Returns the cells that rest neither on the floor nor on another of the cells.

@@ -17,8 +17,10 @@ inline fn skyline_steps(occupied: Cells) -> u64 {
   u64(((occupied ^ (occupied >> side)) <<% side).count_ones())
 }
 
+pub type NoiseMask = u64 where it < 16 * step_cost
+
 // Tests use a mask of fewer bits, to make costs tie.
-pub data Noise { salt: u64, mask: u64 = 16 * step_cost - 1 }
+pub data Noise { salt: u64, mask: NoiseMask = 16 * step_cost - 1 }
 
 pub inline fn Noise.on(self, board: Board) -> u64 {
   mix_low(mix(mix(@salt ^ board.ones) ^ board.twos) ^ board.fours) & @mask
@@ -35,7 +37,7 @@ inline fn mix(bits: u64) -> u64 {
   lowest = low * factor_low
   across = high * factor_low + (lowest >> 32)
   middle = (low * factor_high + (across & low_half)).rotate_left(32)
-  (high * factor_high +% (across >> 32) +% (middle & low_half))
+  (high * factor_high + (across >> 32) + (middle & low_half))
     ^ ((middle & ~low_half) | (lowest & low_half))
 }
 
@@ -61,8 +63,8 @@ const most_change = 2 * group_size
 
 pub inline fn Skyline.of(occupied: Cells, most_steps: Int) -> Skyline {
   heights = columns.heights(occupied)
-  spare = (most_steps -% Int(skyline_steps(occupied))).clamp(-most_change - 1, most_change)
-  Skyline { rises: ((heights >> side) | zeros) -% heights, spare_steps: u64(128 + spare) * floor }
+  spare = (most_steps - Int(skyline_steps(occupied))).clamp(-most_change - 1, most_change)
+  Skyline { rises: ((heights >> side) | zeros) - heights, spare_steps: u64(128 + spare) * floor }
 }
 
 // Returns the whole of each column in which the shape may be anchored.
@@ -79,7 +81,7 @@ pub inline fn Skyline.affordable(self, shape: Shape) -> Cells {
 // negative number borrows from the next byte, which is paid back when 128 is added to each.
 inline fn Skyline.change(self, shape: Shape, column: Int) -> u64 {
   tilt = shape.lift(column + 1) - shape.lift(column)
-  growing = @grows(tilt, 0) +% @grows(tilt, 1) +% @grows(tilt, 2) +% @grows(tilt, 3)
+  growing = @grows(tilt, 0) + @grows(tilt, 1) + @grows(tilt, 2) + @grows(tilt, 3)
   columns.shift(growing, 1 - side * column)
     -% columns.shift(u64(tilt.abs()) * inner, -side * column)
 }
@@ -92,5 +94,5 @@ const inner = floor >> side
 inline fn Skyline.grows(self, tilt: Int, done: u8) -> u64 {
   if done >= tilt.abs() { return 0 }
   moved = floor * done
-  ((if tilt > 0 { @rises +% moved } else { ~(@rises -% (moved + floor)) }) >> 7) & inner
+  ((if tilt > 0 { @rises + moved } else { ~(@rises - (moved + floor)) }) >> 7) & inner
 }

@@ -70,7 +70,7 @@ simd fn count_live_drops(starts: Boards) -> [Int; lane_count] {
         start = starts.get(lane)
         landings = ((start.occupied() <<% 1) | floor) & ~start.occupied() & pair
         counts[lane] =
-          counts[lane] +% (start.with_code(code, landings).groups() & landings).count_ones()
+          counts[lane] + (start.with_code(code, landings).groups() & landings).count_ones()
       }
     }
   }

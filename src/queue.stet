@@ -28,7 +28,7 @@ pub simd fn Queue.add(
   edit self,
   blanks: [Candidate; shape_count],
   anchors: Anchors,
-  surcharges: Row,
+  surcharges: [u32; lane_count],
 ) {
   require @size + lane_count * shape_count <= capacity
 
@@ -108,12 +108,10 @@ simd fn Queue.price(edit self, count: Place, bases: Bases, noise: Noise, limit: 
     }
 
     steps = rows.of(lane => costs.skyline_cost(boards.get(lane)))
-    priced = rows.of(lane => {
-      candidate.anchored(row[lane], anchors[lane]) +% steps[lane] +% noise.on(boards.get(lane))
-    })
-
-    lanes = rows.lanes_where(lane => priced[lane] & 0xffff_ffff < u64(limit))
-      & rows.first_lanes(count - first)
+    prices =
+      rows.of(lane => u64(candidate.cost_of(row[lane])) + steps[lane] + noise.on(boards.get(lane)))
+    priced = rows.of(lane => candidate.placed(row[lane], anchors[lane], prices[lane]))
+    lanes = rows.lanes_where(lane => prices[lane] < u64(limit)) & rows.first_lanes(count - first)
     rows.store(edit @kept, kept, rows.pack(priced, lanes))
     kept += lanes.count_ones()
   }

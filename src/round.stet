@@ -26,10 +26,10 @@ pub fn Round.board_of(self, node: Node) -> Board {
 
 // Spreads the wanted flips through the cascade. Being one flip off that pace costs 16 steps, and a
 // board that can't reach the goal is barred.
-fn Round.pace_cost(self, flips: Int) -> u64 {
+fn Round.pace_cost(self, flips: Int) -> u32 {
   wanted = @goal.flips else return 0
   if not (flips <= wanted <= flips + @goal.clears - @undone) { return barred }
-  u64(16 * step_cost * (flips * @goal.clears - wanted * @undone).abs() / @goal.clears)
+  u32(16 * step_cost * (flips * @goal.clears - wanted * @undone).abs() / @goal.clears)
 }
 
 // The order of a round's nodes: by cost, then by their parents' order, and then as siblings.
@@ -50,14 +50,14 @@ fn Round.parent_of(self, child: Node) -> Node {
   earlier = @board_of(child)
   board = earlier.cleared(earlier.groups())
   flips = child.flips - u8(Int(earlier.is_reversal(earlier.groups())))
-  Node.of(board, flips, u32(@pace_cost(flips) + costs.skyline_cost(board) + @noise.on(board)))
+  Node.of(board, flips, @pace_cost(flips) + u32(costs.skyline_cost(board) + @noise.on(board)))
 }
 
 // Makes a round's nodes from those of the round before.
 pub type Breeder {
   round: Round,
   brood_size: Int,
-  pace_costs: [u64; search.max_clears + 1],
+  pace_costs: [u32; search.max_clears + 1],
   undoer: Undoer = Undoer.new(),
   chosen: List<Candidate> = [],
 }

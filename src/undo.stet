@@ -22,8 +22,8 @@ pub data Terms {
 }
 
 // What's added to the cost of each lane's candidates. A lane with `barred` has none.
-pub type Surcharges = Row
-pub const barred: u64 = costs.no_limit
+pub type Surcharges = [u32; lane_count]
+pub const barred: u32 = costs.no_limit
 
 const blanks: List<[Candidate; shape_count]> = Gem.all.map(gem => {
   arrays.map(shapes.shape_cells, cells => candidate.of(Shape { cells }, gem))
@@ -93,11 +93,11 @@ simd fn keep_affordable(
   simd512.enable()
   var counts: Row = [0; lane_count], left: Row = [0; lane_count]
   for lane in 0..lane_count {
-    most_steps = (Int(limit) - 1 -% Int.wrap(surcharges[lane])) >> step_bits
+    most_steps = (Int(limit) - 1 - Int(surcharges[lane])) >> step_bits
     skyline = Skyline.of(bases.get(lane).occupied(), most_steps)
     var count: u64 = 0, kept: u64 = 0
     each_shape((index, shape) => {
-      count = count +% u64(anchors[lane_count * index + lane].count_ones())
+      count += u64(anchors[lane_count * index + lane].count_ones())
       anchors[lane_count * index + lane] &= skyline.affordable(shape)
       kept |= anchors[lane_count * index + lane]
     })
@@ -106,9 +106,7 @@ simd fn keep_affordable(
     left[lane] = kept
   }
 
-  var total: u64 = 0
-  for count in counts { total = total +% count }
-  (Int(total), rows.lanes_where(lane => left[lane] != 0) != 0)
+  (Int(counts.sum()), rows.lanes_where(lane => left[lane] != 0) != 0)
 }
 
 // Keeps the holes that lift nothing in some column, so that the player can fill them.
