@@ -33,10 +33,8 @@ pub fn Composer.new(request: Request, seed: u64) -> Composer {
 // Returns a puzzle whose board hasn't been used yet, or none if no search finds one. If more than
 // this one are `wanted`, their searches may run now, side by side, which changes none of them.
 pub fn Composer.next_puzzle(edit self, wanted: Int = 1) -> Puzzle? {
-  tested claim if result is some(puzzle) { meets(puzzle, (old @request).goal) }
-  tested claim if result is some(puzzle) and (old @request).needs_one_answer {
-    puzzle.has_one_answer()
-  }
+  claim if result is some(puzzle) { meets(puzzle, (old @request).goal) }
+  claim if result is some(puzzle) and (old @request).needs_one_answer { puzzle.has_one_answer() }
 
   for _ in 0..@request.tries {
     best = @next_search(wanted) else continue
