@@ -1,6 +1,5 @@
 // A group of four that could be pushed into one of eight boards. All that's needed to build the
 // earlier board is packed in one word, so that vector code has no tables to look in.
-import cpu/simd512
 import ./board { Board, Gem, flip_gem }
 import ./columns { Cells }
 import ./rows { Boards, Lane, Row, lane_count }
@@ -69,7 +68,6 @@ pub data Bases {
 // Returns the boards flipped. Falling to one edge and then to the other is the same as falling
 // straight to the other, so flipping undoes a flip.
 pub simd fn Bases.load(edit self, later: Boards) -> Boards {
-  simd512.enable()
   var flipped = Boards {}
   for lane in 0..lane_count { flipped.set(lane, later.get(lane).flipped()) }
   @set(0, later)

@@ -5,7 +5,6 @@
 // It takes five gems to reach around a hole. So if a group is left, it has four gems that are all
 // over or beside the hole, or else all under or beside it. Four over it stay together if the hole
 // moves down, and four under it if the hole moves up, so each rules out the rest of a column.
-import cpu/simd512
 import ./board { Board }
 import ./columns { Cells, ceiling, floor, lower, raise, shift, side }
 import ./rows { Boards, Row, lane_count }
@@ -16,7 +15,6 @@ pub type Anchors = [Cells; lane_count * shape_count]
 
 // The boards have no floating gems.
 pub simd fn find(bases: Boards, edit anchors: Anchors) {
-  simd512.enable()
   var groups: Row = [0; lane_count], most_gems = 0
   for lane in 0..lane_count {
     groups[lane] = bases.get(lane).groups()
@@ -31,7 +29,6 @@ pub simd fn find(bases: Boards, edit anchors: Anchors) {
 }
 
 simd fn find_in_any(bases: Boards, edit anchors: Anchors) {
-  simd512.enable()
   for lane in 0..lane_count {
     base = bases.get(lane)
     each_shape((index, shape) => {
@@ -43,7 +40,6 @@ simd fn find_in_any(bases: Boards, edit anchors: Anchors) {
 
 // If a board's only group has four gems, a hole that lifts any of them has no group under it.
 simd fn find_breaking(bases: Boards, groups: Row, edit anchors: Anchors) {
-  simd512.enable()
   for lane in 0..lane_count {
     base = bases.get(lane)
     group = groups[lane]

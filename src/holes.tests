@@ -1,4 +1,3 @@
-import arrays
 import random
 import ./plain
 import ./plain_search
@@ -17,7 +16,7 @@ fn expect_plain_holes(boards: [Board]) {
     var bases = Boards {}, anchors: Anchors = [0; lane_count * shape_count], breaking = copy anchors
     for lane, base in row { bases.set(lane, base) }
     find_in_any(bases, edit anchors)
-    find_breaking(bases, arrays.filled_by(lane => bases.get(lane).groups()), edit breaking)
+    find_breaking(bases, rows.of(lane => bases.get(lane).groups()), edit breaking)
     for lane, base in row {
       expected = plain_search.holes_in(base).map(hole => hole.cells).sorted()
       expect holes_of(anchors, lane) == expected

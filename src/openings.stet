@@ -1,5 +1,4 @@
 // Turns the boards that a search finds into puzzles, and picks the best.
-import cpu/simd512
 import ./board { Board, Drop, Gem, Gravity }
 import ./columns { floor, side }
 import ./puzzle { Puzzle }
@@ -60,7 +59,6 @@ fn liveliest_first(boards: [Board]) -> List<Opening> {
 // Counts the drops that clear anything, on boards that are at rest. Four gems can't reach across
 // five columns, so it tries two drops at a time.
 simd fn count_live_drops(starts: Boards) -> [Int; lane_count] {
-  simd512.enable()
   var counts = [0; lane_count]
   for gem in Gem.all {
     code = u64(gem.code)

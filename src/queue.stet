@@ -1,6 +1,5 @@
 // Turns sets of anchors into single candidates, and prices them eight at a time. Nothing branches
 // on a candidate, since that would be mispredicted too often.
-import cpu/simd512
 import ./candidate { Bases, Candidate }
 import ./columns { Cells }
 import ./costs { Noise }
@@ -32,7 +31,6 @@ pub simd fn Queue.add(
 ) {
   require @size + lane_count * shape_count <= capacity
 
-  simd512.enable()
   in_lanes = rows.of(lane => candidate.in_lane(surcharges[lane], lane))
   var size = @size
   for index in 0..shape_count {
@@ -70,7 +68,6 @@ pub fn Queue.drain(edit self, bases: Bases, noise: Noise, limit: u32, edit found
 // Queues each candidate again without its first anchor, until all have been or the queue is full.
 // Returns how many were, each of which now stands for its first anchor alone.
 simd fn Queue.spread(edit self) -> Place {
-  simd512.enable()
   var size = @size, done: Place = 0
   while done + lane_count <= size and size + lane_count <= capacity {
     anchors = rows.load(@anchors, done)
@@ -93,7 +90,6 @@ simd fn Queue.spread(edit self) -> Place {
 // Prices the first `count` candidates, and puts those that are under the limit in `kept`.
 // Returns how many those are.
 simd fn Queue.price(edit self, count: Place, bases: Bases, noise: Noise, limit: u32) -> Place {
-  simd512.enable()
   var kept = 0
   for first in 0..count by lane_count {
     invariant 0 <= kept <= first

@@ -1,10 +1,9 @@
 // One round of the search: what its boards cost, their order, and which children each parent has.
-import arrays
 import ./board { Board }
 import ./broods
 import ./candidate { Candidate, base_of, cost_of, lane_of }
 import ./costs { Noise, step_cost }
-import ./rows { Boards, Row, lane_count }
+import ./rows { Boards, lane_count }
 import ./search { Goal }
 import ./siblings
 import ./undo { Terms, Undoer, barred }
@@ -63,7 +62,9 @@ pub type Breeder {
 }
 
 pub inline fn Breeder.new(round: Round, brood_size: Int) -> Breeder {
-  Breeder { round, brood_size, pace_costs: arrays.filled_by(flips => round.pace_cost(flips)) }
+  var pace_costs = [u32(0); search.max_clears + 1]
+  for flips, edit cost in pace_costs { cost = round.pace_cost(flips) }
+  Breeder { round, brood_size, pace_costs }
 }
 
 // Adds the broods of up to eight parents to a list, leaving out the children that cost `limit`

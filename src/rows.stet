@@ -1,5 +1,4 @@
 // Eight boards side by side, laid out so that a loop over them becomes vector code.
-import arrays
 import ./board { Board }
 import ./columns { Cells }
 
@@ -61,8 +60,17 @@ pub inline fn pack(row: Row, lanes: Lanes) -> Row {
 }
 
 // For each set of lanes, eight bytes that list them.
-const sources: [u8; lane_count * 256] = arrays.filled_by(at => {
-  var lanes = u8(at / lane_count)
-  for _ in 0..at % lane_count { lanes &= lanes -% 1 }
-  u8(lanes.trailing_zeros())
-})
+const sources: [u8; lane_count * 256] = list_sources()
+
+fn list_sources() -> [u8; lane_count * 256] {
+  var lists = [u8(0); lane_count * 256]
+  for set in 0..256 {
+    var left = Lanes(set)
+    for to in 0..set.count_ones() {
+      lists[lane_count * set + to] = u8(left.trailing_zeros())
+      left &= left - 1
+    }
+  }
+
+  lists
+}

@@ -51,11 +51,9 @@ pub fn search(goal: Goal, beam_width: BeamWidth, salt: u64, company: Company = :
 // If a forecast misses, it starts again with more caution. With enough, a forecast can't miss.
 fn search_with(goal: Goal, beam_width: BeamWidth, noise: Noise, plan: Plan) -> Found {
   var kept = Beam.new(Round { goal, undone: 0, noise })
+  warier = Plan { ..plan, caution: 2.0 * plan.caution + 1.0 }
   while kept.round.undone < goal.clears and kept.size > 0 {
-    kept = kept.next(beam_width, plan) else return search_with(goal, beam_width, noise, Plan {
-      ..plan,
-      caution: 2.0 * plan.caution + 1.0,
-    })
+    kept = kept.next(beam_width, plan) else return search_with(goal, beam_width, noise, warier)
   }
 
   (last_round, candidates) = (kept.round, kept.candidates)

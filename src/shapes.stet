@@ -16,7 +16,9 @@ pub const shape_cells: [u32; shape_count] = [
 ]
 
 // Visits each shape with its index. It's written out so that each call has a constant shape, and
-// all that depends on the shape is worked out when the program is built.
+// all that depends on the shape is worked out when the program is built. With a loop here, the
+// search is 20 times slower. The warning that this is too large to inline does no harm, but after
+// an edit, see that `stet build -v` still lists a version for AVX-512 of each caller.
 pub inline fn each_shape(visit: fn(Int, Shape)) {
   each_index(index => visit(index, Shape { cells: shape_cells[index] }))
 }

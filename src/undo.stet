@@ -4,9 +4,7 @@
 // It works on eight boards at once. Most candidates are ruled out while each is still one bit: by
 // the groups that its hole would leave, by its skyline's cost, or by touching its own color. The
 // rest are built and priced, eight at a time.
-import arrays
-import cpu/simd512
-import ./board { Board, Gem, flip_gem }
+import ./board { Gem, flip_gem }
 import ./candidate { Bases, Candidate }
 import ./costs { Noise, Skyline, step_bits }
 import ./holes { Anchors }
@@ -26,7 +24,9 @@ pub type Surcharges = [u32; lane_count]
 pub const barred: u32 = costs.no_limit
 
 const blanks: List<[Candidate; shape_count]> = Gem.all.map(gem => {
-  arrays.map(shapes.shape_cells, cells => candidate.of(Shape { cells }, gem))
+  var shaped = [u64(0); shape_count]
+  for index, cells in shapes.shape_cells { shaped[index] = candidate.of(Shape { cells }, gem) }
+  shaped
 })
 
 // The boards that are being undone, and room for the work.
@@ -90,7 +90,6 @@ simd fn keep_affordable(
   surcharges: Surcharges,
   limit: u32,
 ) -> (Int, Bool) {
-  simd512.enable()
   var counts: Row = [0; lane_count], left: Row = [0; lane_count]
   for lane in 0..lane_count {
     most_steps = (Int(limit) - 1 - Int(surcharges[lane])) >> step_bits
@@ -111,7 +110,6 @@ simd fn keep_affordable(
 
 // Keeps the holes that lift nothing in some column, so that the player can fill them.
 simd fn keep_droppable(edit anchors: Anchors, bases: Boards) {
-  simd512.enable()
   for lane in 0..lane_count {
     empty = ~bases.get(lane).occupied()
     each_shape((index, shape) => {
@@ -122,7 +120,6 @@ simd fn keep_droppable(edit anchors: Anchors, bases: Boards) {
 
 // Copies the holes that touch no gem of a color, since that would vanish with the new group.
 simd fn keep_apart(anchors: Anchors, bases: Boards, code: u64, edit apart: Anchors) {
-  simd512.enable()
   for lane in 0..lane_count {
     gems = bases.get(lane).cells_with(code)
     each_shape((index, shape) => {
@@ -135,7 +132,6 @@ simd fn keep_apart(anchors: Anchors, bases: Boards, code: u64, edit apart: Ancho
 // Returns the boards for eight of the candidates. Each is played forward, to check that just its
 // new group vanishes, and that the rest falls into the later board.
 pub simd fn Undoer.boards_of(self, candidates: Row) -> Boards {
-  simd512.enable()
   var boards = Boards {}, faults: Row = [0; lane_count]
   bases = @bases.choose(candidates)
   for k in 0..lane_count {

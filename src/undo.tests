@@ -1,4 +1,5 @@
 import random
+import ./board { Board }
 import ./plain { Grid }
 import ./plain_search
 import ./search
