@@ -6,6 +6,7 @@ SPEC.md leaves the game itself open. These are the readings that the program tak
 - **How large are the board and a group?** The board is 8 by 8, and a group is four or more gems of one color that touch side to side. So the longest possible cascade has 16 clears.
 - **What is a legal drop?** One gem of any of the five colors, in any column that isn't full. The player chooses both.
 - **What is an answer?** A legal drop that sets off at least the stated number of clears. A drop that sets off more counts against "one answer" too.
+- **Is every candidate played forward?** A candidate is a place for a group, in one color, that leaves no other group. All are found with bit masks, and counted in "Checked N candidates". Those that touch their own color, or cost too much to be kept, are dropped without being played. Every one that's kept is played forward, with bit extraction and flood masks.
 
 ## Rules that must always hold
 1. Nothing on a starting board clears or falls before my move.
@@ -23,3 +24,4 @@ SPEC.md leaves the game itself open. These are the readings that the program tak
 - Among a search's puzzles, the one that's printed has one answer if any does, and then the most drops that set off a shorter cascade.
 - If drops tie in `solve`, the trigger is the leftmost, and the rest are listed as other answers.
 - If too few puzzles are found, those that were found are still printed.
+- A long run prints its puzzles in bursts, since their searches run side by side.

@@ -73,12 +73,26 @@ The exit code is 1 if too few puzzles were found or no drop clears anything, 2 f
 |-|-|
 | columns.stet | A column in each byte of a word. Gravity is bit extraction on all eight at once, and bit deposit undoes it |
 | board.stet | The rules, on three bit planes. One flood mask finds the groups of every color, with no loop |
-| undo.stet | Tries a group in each of its 801 placements, and checks the candidates forward, in vector lanes |
-| search.stet, composer.stet | A beam search on all cores, and the choice of a puzzle from what it finds |
+| shapes.stet, holes.stet | Where a group can be pushed in. Each of the 19 shapes is tried in all its places at once, a bit for each |
+| undo.stet, queue.stet, candidate.stet, rows.stet | Undoing a clear on eight boards side by side, in vector lanes, and playing the chosen candidates forward |
+| costs.stet, forecast.stet | Which boards are promising, and a forecast of the beam's highest cost, which rules out most candidates before they're built |
+| round.stet, broods.stet, siblings.stet | Each board's best children, and the order that settles ties |
+| search.stet, beam.stet | The beam search, in shards. If a forecast was too low, it starts again, so that never changes a puzzle |
+| composer.stet, openings.stet | Searches run side by side, and the choice of a puzzle from what each finds |
 | puzzle.stet | Plays every legal drop. Nothing else can make a puzzle |
 | drawing.stet, report.stet, main.stet | Text and the command line |
 
-On four cores with AVX-512, a 12-clear puzzle takes 9 million candidates and 30 ms, and about 50 ms with only AVX2. A beam of a million takes 4 billion candidates, 17 s and 640 MB for 16 clears.
+These are the times and peak memory on four cores, with the output going to a file.
+
+| Options of `compose` | With AVX-512 | With AVX2 | Memory |
+|-|-|-|-|
+| none: one puzzle, from 9 million candidates | 7 ms | 14 ms | 4 MB |
+| `-c 12 -n 200 --unique` | 0.43 s | 1.3 s | 5 MB |
+| `-c 16 -f 6 -n 100 --unique` | 0.27 s | 0.73 s | 5 MB |
+| `-c 10 -n 100 --finish boards/finish.txt` | 0.19 s | 0.46 s | 5 MB |
+| `-c 14 -f 7 --beam 200000` | 0.23 s | 0.60 s | 14 MB |
+
+A beam of a million takes 1.3 s and 90 MB for 12 clears.
 
 ## How sure it is
 **Proved,** in terms of the program's own functions for finding groups and playing a drop:
@@ -90,9 +104,10 @@ On four cores with AVX-512, a 12-clear puzzle takes 9 million candidates and 30 
 - Bit extraction moves each gem down its column by the number of gaps below it, and adds nothing.
 - Turning a board over mirrors each column, and the test for floating gems misses none.
 
-**Checked on every call:** a composed puzzle has the clears, flips and finish that were asked for. A miss would stop the program before that puzzle is printed.
+**Checked on every call:** a composed puzzle has the clears, flips and finish that were asked for. Each board that a search keeps is played forward, to see that just its new group vanishes and that the rest falls back into place. A miss would stop the program before that puzzle is printed.
 
 **Only tested:**
 - Finding groups, and putting drops, flips and falls together into a cascade. These are compared with a cell-by-cell model of the game in src/plain.tests, which also replays composed puzzles of every length.
+- That the search's shortcuts lose no candidate, and that the best puzzle is the one picked. They're compared with a search that plays every candidate forward, in src/plain_search.tests, and test/seeds.sh pins what some full-size runs print.
 - That the printed text and frames match the puzzle, and that boards are read correctly.
 - That searches succeed, that no board is printed twice in a run, and that a seed gives the same puzzles on any number of cores.
