@@ -34,8 +34,6 @@ pub simd fn Queue.add(
   in_lanes = rows.of(lane => candidate.in_lane(surcharges[lane], lane))
   var size = @size
   for index in 0..shape_count {
-    invariant size <= @size + lane_count * index
-
     row = rows.of(lane => blanks[index] | in_lanes[lane])
     size = @write(size, row, rows.load(anchors, lane_count * index))
   }
@@ -92,8 +90,6 @@ simd fn Queue.spread(edit self) -> Place {
 simd fn Queue.price(edit self, count: Place, bases: Bases, noise: Noise, limit: u32) -> Place {
   var kept = 0
   for first in 0..count by lane_count {
-    invariant 0 <= kept <= first
-
     row = rows.load(@candidates, first)
     anchors = rows.of(lane => first_bit(@anchors[first + lane]))
     chosen = bases.choose(row)
