@@ -15,7 +15,11 @@ pub type Cells = u64
 pub const floor: Cells = 0x0101_0101_0101_0101
 pub const ceiling: Cells = floor << 7
 
-pub inline fn cell(column: Column, level: Level) -> Cells { u64(1) << (side * column + level) }
+pub inline fn cell(column: Column, level: Level) -> Cells {
+  claim is_just(result, (across, up) => across == column and up == level) by bits
+
+  u64(1) << (side * column + level)
+}
 
 // Visits a set of one cell for each of the cells.
 pub inline fn each_cell(cells: Cells, visit: fn(Cells)) {
@@ -29,21 +33,29 @@ pub inline fn each_cell(cells: Cells, visit: fn(Cells)) {
 
 // Moves every cell away from the floor. Those that pass the ceiling are lost.
 pub inline fn raise(cells: Cells, distance: Level) -> Cells {
+  claim is_just(result, (column, level) => has_cell(cells, column, level - distance)) by bits
+
   (cells <<% distance) & ~(floor * ((u64(1) << distance) - 1))
 }
 
 // Moves every cell toward the floor. Those that pass it are lost.
 pub inline fn lower(cells: Cells, distance: Level) -> Cells {
+  claim is_just(result, (column, level) => has_cell(cells, column, level + distance)) by bits
+
   (cells >> distance) & (floor * (u64(0xff) >> distance))
 }
 
 // Moves every cell to a higher bit, or to a lower one if `bits` is negative, even past the end of
 // its column.
 pub inline fn shift(cells: Cells, bits: Int) -> Cells {
+  claim every bit in 0..64 { has(result, bit) == has(cells, bit - bits) } by bits
+
   if bits >= 0 { cells <<% bits } else { cells >> -bits }
 }
 
 pub inline fn at_or_below(cells: Cells) -> Cells {
+  claim is_just(result, (column, level) => has_any_level(cells, column, level, side)) by bits
+
   pairs = cells | lower(cells, 1)
   fours = pairs | lower(pairs, 2)
   fours | lower(fours, 4)
@@ -51,20 +63,30 @@ pub inline fn at_or_below(cells: Cells) -> Cells {
 
 // The ceiling stops each column's borrow.
 pub inline fn at_or_above(cells: Cells) -> Cells {
+  claim is_just(result, (column, level) => has_any_level(cells, column, 0, level + 1)) by bits
+
   capped = cells | ceiling
   cells | ~(capped ^ (capped - floor))
 }
 
 // Returns the columns that stand on some cells of the floor.
-pub inline fn whole_columns(feet: Cells) -> Cells { (feet <<% side) -% feet }
+pub inline fn whole_columns(feet: Cells) -> Cells {
+  claim if feet & ~floor == 0 { is_just(result, (column, _) => has_cell(feet, column, 0)) } by bits
+
+  (feet <<% side) -% feet
+}
 
 // Returns the first column that has any of the cells, and all the columns after it.
 pub inline fn from_first_column(cells: Cells) -> Cells {
+  claim is_just(result, (column, _) => has_any_column(cells, 0, column + 1)) by bits
+
   whole_columns(((cells | (0 -% cells)) >> 7) & floor)
 }
 
 // Returns the last column that has any of the cells, and all the columns before it.
 pub inline fn up_to_last_column(cells: Cells) -> Cells {
+  claim is_just(result, (column, _) => has_any_column(cells, column, side)) by bits
+
   pairs = cells | (cells >> side)
   fours = pairs | (pairs >> (2 * side))
   whole_columns((at_or_above(fours | (fours >> (4 * side))) >> 7) & floor)
@@ -72,18 +94,35 @@ pub inline fn up_to_last_column(cells: Cells) -> Cells {
 
 // Returns the cells that touch any of the cells.
 pub inline fn around(cells: Cells) -> Cells {
+  claim is_just(result, (column, level) => {
+    has_cell(cells, column, level - 1)
+      or has_cell(cells, column, level + 1)
+      or has_cell(cells, column - 1, level)
+      or has_cell(cells, column + 1, level)
+  }) by bits
+
   raise(cells, 1) | lower(cells, 1) | (cells <<% side) | (cells >> side)
 }
 
 // Counts each column's cells, in that column's byte.
 pub inline fn heights(cells: Cells) -> u64 {
+  claim every column in 0..8 {
+    byte_at(result, column) == byte_at(cells, column).count_ones()
+  } by bits
+
   pairs = cells - ((cells >> 1) & (0x55 * floor))
   fours = (pairs & (0x33 * floor)) + ((pairs >> 2) & (0x33 * floor))
   (fours + (fours >> 4)) & (0x0f * floor)
 }
 
 // Returns the cells that rest neither on the floor nor on another of the cells.
-pub inline fn floating(cells: Cells) -> Cells { cells & ~(raise(cells, 1) | floor) }
+pub inline fn floating(cells: Cells) -> Cells {
+  claim is_just(result, (column, level) => {
+    level > 0 and has_cell(cells, column, level) and not has_cell(cells, column, level - 1)
+  }) by bits
+
+  cells & ~(raise(cells, 1) | floor)
+}
 
 pub inline fn is_packed(cells: Cells) -> Bool {
   claim result == every bit in 0..64 {
@@ -160,6 +199,14 @@ pub proof fn extraction_is_falling(plane: Cells, kept: Cells) {
   } by bits
 }
 
+// Depositing and extracting undo each other, and a deposit fills only cells that were kept.
+pub proof fn deposit_undoes_extraction(plane: Cells, kept: Cells) {
+  spec fall = Fall.of(kept)
+  spec packed = plane & fall.extract(kept)
+  claim fall.deposit(fall.extract(plane & kept)) == plane & kept by bits
+  claim fall.extract(fall.deposit(packed)) == packed and fall.deposit(packed) & ~kept == 0 by bits
+}
+
 spec fn fallen(plane: Cells, kept: Cells) -> Cells {
   landing(plane, kept, 0)
     | landing(plane, kept, 1)
@@ -179,3 +226,26 @@ spec fn landing(plane: Cells, kept: Cells, level: Level) -> Cells {
 spec fn has(cells: Cells, bit: Int) -> Bool { 0 <= bit < 64 and (cells >> bit) & 1 == 1 }
 
 spec fn byte_at(cells: Cells, column: Column) -> Cells { (cells >> (side * column)) & 0xff }
+
+// No set has a cell that's off the board.
+pub spec fn has_cell(cells: Cells, column: Int, level: Int) -> Bool {
+  0 <= level < side and has(cells, side * column + level)
+}
+
+// Says that a set has every cell that belongs in it, and no other.
+pub spec fn is_just(cells: Cells, belongs: fn(Column, Level) -> Bool) -> Bool {
+  every column in 0..8 {
+    every level in 0..8 { has_cell(cells, column, level) == belongs(column, level) }
+  }
+}
+
+// These two ranges leave out their ends.
+spec fn has_any_level(cells: Cells, column: Int, start: Int, end: Int) -> Bool {
+  any level in 0..8 { start <= level < end and has_cell(cells, column, level) }
+}
+
+spec fn has_any_column(cells: Cells, start: Int, end: Int) -> Bool {
+  any column in 0..8 {
+    start <= column < end and has_any_level(cells, column, 0, side)
+  }
+}

@@ -39,3 +39,9 @@ test "deposit undoes extraction" (plane: u64, kept: u64) {
   fall = Fall.of(kept)
   expect fall.deposit(fall.extract(plane & kept)) == plane & kept
 }
+
+test "each cell is visited once, from the lowest bit" (cells: u64) {
+  var visited = List<Cells>()
+  each_cell(cells, one => visited.push(one))
+  expect visited == List.filled_by(64, bit => u64(1) << bit).filter(one => cells & one != 0)
+}
