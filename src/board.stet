@@ -1,5 +1,7 @@
 // The rules of the game, on bitboards.
-import ./columns { Cells, Column, Fall, Level, ceiling, side }
+part rules, proofs/groups
+
+import ./columns { Cells, Column, Fall, Level, ceiling, has_cell, is_just, side }
 
 pub table Gem | letter: Char | code: Code {
   red         | 'R'          | 1
@@ -69,13 +71,18 @@ inline fn spread(code: u64, digit: u64) -> Cells {
 }
 
 // Returns the gems that are in a group of four or more, in all colors at once and with no loop.
-//
+pub inline fn Board.groups(self) -> Cells {
+  claim every spot: Spot { spot.is_in(result) == @is_in_group(spot) } by {
+    flood_finds_groups(self, spot)
+  }
+
+  in_fours(@links_up(), @links(side))
+}
+
 // Call two touching gems of one color linked. A group has four or more gems just when it has a
 // core: a gem with three links, or two linked gems that each have two. Every gem of such a group is
 // in a core or linked to one, so a flood of one step from the cores covers it.
-pub inline fn Board.groups(self) -> Cells {
-  above = @links_up()
-  right = @links(side)
+inline fn in_fours(above: Cells, right: Cells) -> Cells {
   below = above <<% 1
   left = right <<% side
 
@@ -103,7 +110,11 @@ inline fn linked_to(cells: Cells, above: Cells, right: Cells) -> Cells {
 }
 
 // Returns whether nothing on the board would clear or fall.
-pub fn Board.is_at_rest(self) -> Bool { columns.is_packed(@occupied()) and @groups() == 0 }
+pub fn Board.is_at_rest(self) -> Bool {
+  claim result == @nothing_clears_or_falls() by { rest_is_two_empty_masks(self) }
+
+  columns.is_packed(@occupied()) and @groups() == 0
+}
 
 // Reverses gravity, and lets the gems fall to the other edge.
 pub inline fn Board.flipped(self) -> Board {

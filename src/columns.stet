@@ -229,7 +229,8 @@ spec fn byte_at(cells: Cells, column: Column) -> Cells { (cells >> (side * colum
 
 // No set has a cell that's off the board.
 pub spec fn has_cell(cells: Cells, column: Int, level: Int) -> Bool {
-  0 <= level < side and has(cells, side * column + level)
+  opaque
+  0 <= column < side and 0 <= level < side and has(cells, side * column + level)
 }
 
 // Says that a set has every cell that belongs in it, and no other.

@@ -12,7 +12,7 @@ pub type Puzzle {
   pub readonly cascade: Cascade,
   pub readonly others: List<Trial>,  // Every legal drop but the trigger.
 }
-  claim @start.is_at_rest()
+  claim @start.is_at_rest() and @start.nothing_clears_or_falls()
   claim @start.play(@trigger) == @cascade and @cascade.clears > 0
 
   // Each of the others is true, and none is missing.
