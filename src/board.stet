@@ -1,5 +1,5 @@
 // The rules of the game, on bitboards.
-part rules, proofs/groups
+part rules, proofs/groups, proofs/moves
 
 import ./columns { Cells, Column, Fall, Level, ceiling, has_cell, is_just, side }
 
@@ -129,18 +129,28 @@ pub inline fn Board.settled(self) -> Board {
 
 // Returns whether gravity reverses when these gems vanish.
 pub inline fn Board.is_reversal(self, vanishing: Cells) -> Bool {
+  claim result == @has_purple_in(vanishing) by { purple_is_found(self, vanishing) }
+
   vanishing & @cells_of(flip_gem) != 0
 }
 
 // Plays one clear: the gems vanish, gravity may reverse, and the rest fall.
 pub inline fn Board.cleared(self, vanishing: Cells) -> Board {
+  claim @clears_to(vanishing, result) by {
+    clear_keeps_order(self, vanishing, @is_reversal(vanishing))
+  }
+
   rest = @without(vanishing)
   if @is_reversal(vanishing) { rest.flipped() } else { rest.settled() }
 }
 
 // Returns the board just as the gem lands, or none if its column is full.
 pub fn Board.dropped(self, drop: Drop) -> Board? {
+  claim (result is none) == @is_full(drop.column)
+  claim if result is some(after) { @drops_to(drop, after) }
+
   level = ((@occupied() >> (side * drop.column)) & 0xff).bit_width()
+  proof drop_lands(self, drop, level)
   @with_gems(drop.gem, columns.cell(drop.column, try Level.of(level)))
 }
 
