@@ -1,5 +1,5 @@
 // The rules of the game, on bitboards.
-part rules, proofs/groups, proofs/moves
+part rules, proofs/groups, proofs/moves, proofs/ending
 
 import ./columns { Cells, Column, Fall, Level, ceiling, has_cell, is_just, side }
 
@@ -157,12 +157,42 @@ pub fn Board.dropped(self, drop: Drop) -> Board? {
 // All that follows from one drop.
 pub data Cascade { clears: Size, flips: Size, finish: Board }
 
+// The board after some clears. In each of them, every group vanishes at once.
+pub spec fn Board.after(self, clears: Int) -> Board {
+  if clears <= 0 { return self }
+  before = @after(clears - 1)
+  before.cleared(before.groups())
+}
+
+spec fn Board.flips_in(self, clears: Int) -> Int {
+  range_list(0, clears).count(done => @after(done + 1).gravity != @after(done).gravity)
+}
+
+// Says that each of the clears had a group to remove, and that none is left after the last.
+pub spec fn Board.cascades_to(self, cascade: Cascade) -> Bool {
+  opaque
+  (every done in 0..cascade.clears { @after(done).groups() != 0 })
+    and cascade.finish == @after(cascade.clears)
+    and cascade.finish.groups() == 0
+    and cascade.flips == @flips_in(cascade.clears)
+}
+
 // Plays clears until no group is left.
 pub fn Board.cascade(self) -> Cascade {
+  claim @cascades_to(result)
+  claim terminates
+  claim never panics
+
   var board = self, clears = 0, flips = 0
   loop {
+    invariant board == @after(clears) and 0 <= flips <= clears <= 64 - board.gem_count()
+    invariant every done in 0..clears { @after(done).groups() != 0 }
+    invariant flips == @flips_in(clears)
+    decreases board.gem_count()
+
     vanishing = board.groups()
     if vanishing == 0 { return Cascade { clears, flips, finish: board } }
+    proof clear_leaves_fewer_gems(board)
     clears += 1
     flips += Int(board.is_reversal(vanishing))
     board = board.cleared(vanishing)
@@ -170,4 +200,11 @@ pub fn Board.cascade(self) -> Cascade {
 }
 
 // Returns none if the drop isn't legal.
-pub fn Board.play(self, drop: Drop) -> Cascade? { (try @dropped(drop)).cascade() }
+pub fn Board.play(self, drop: Drop) -> Cascade? {
+  claim (result is none) == @is_full(drop.column)
+  claim if result is some(cascade) {
+    @dropped(drop) is some(landed) and landed.cascades_to(cascade)
+  }
+
+  (try @dropped(drop)).cascade()
+}
