@@ -15,9 +15,10 @@ pub type Puzzle {
   claim @start.is_at_rest() and @start.nothing_clears_or_falls()
   claim @start.play(@trigger) == @cascade and @cascade.clears > 0
 
-  // Each of the others is true, and none is missing.
+  // Each of the others is true, and none is missing or repeated.
   claim every trial in @others { trial.drop != @trigger and is_true(@start, trial) }
   claim every drop: Drop { drop == @trigger or is_covered(@start, drop, @others) }
+  claim is_in_order(@others)
 
 spec fn is_true(start: Board, trial: Trial) -> Bool {
   start.play(trial.drop) is some(cascade) and cascade.clears == trial.clears
@@ -25,6 +26,17 @@ spec fn is_true(start: Board, trial: Trial) -> Bool {
 
 spec fn is_covered(start: Board, drop: Drop, trials: [Trial]) -> Bool {
   start.play(drop) is none or any trial in trials { trial.drop == drop }
+}
+
+// Drops are in order from left to right, and then by color.
+spec fn precedes(a: Drop, b: Drop) -> Bool {
+  a.column < b.column or (a.column == b.column and Int(a.gem) < Int(b.gem))
+}
+
+spec fn is_in_order(trials: [Trial]) -> Bool {
+  every later in 0..trials.size {
+    every earlier in 0..later { precedes(trials[earlier].drop, trials[later].drop) }
+  }
 }
 
 // Returns none if the board isn't at rest, or if the trigger isn't legal or clears nothing.
@@ -42,12 +54,34 @@ pub fn Puzzle.of(start: Board, trigger: Drop) -> Puzzle? {
 
 // Returns the puzzle whose trigger is the leftmost of the drops with the most clears.
 pub fn Puzzle.longest(start: Board) -> Puzzle? {
+  claim (result is none)
+    == (not start.is_at_rest() or every drop: Drop {
+      if start.play(drop) is some(cascade) { cascade.clears == 0 }
+    })
+
+  claim if result is some(puzzle) {
+    puzzle.start == start and every drop: Drop {
+      if start.play(drop) is some(other) {
+        other.clears < puzzle.cascade.clears
+          or (other.clears == puzzle.cascade.clears and not precedes(drop, puzzle.trigger))
+      }
+    }
+  }
+
   best = try try_every_drop(start).min_by(trial => -trial.clears)
   Puzzle.of(start, best.drop)
 }
 
 // Returns the other drops that set off at least as many clears as the trigger.
 pub fn Puzzle.other_answers(self) -> List<Trial> {
+  claim every drop: Drop {
+    result.any(trial => trial.drop == drop)
+      == (drop != @trigger and @start.play(drop) is some(other) and other.clears >= @cascade.clears)
+  }
+
+  claim is_in_order(result) and every trial in result { is_true(@start, trial) }
+  claim result.is_empty() == @has_one_answer()
+
   @others.filter(trial => trial.clears >= @cascade.clears)
 }
 
@@ -67,16 +101,23 @@ pub fn Puzzle.decoy_count(self) -> Int {
 fn try_every_drop(start: Board) -> List<Trial> {
   claim every trial in result { is_true(start, trial) }
   claim every drop: Drop { is_covered(start, drop, result) }
+  claim is_in_order(result)
 
   var trials = List<Trial>()
   for column in 0..side {
     invariant every tried: Drop { tried.column >= column or is_covered(start, tried, trials) }
+    invariant is_in_order(trials) and every trial in trials { trial.drop.column < column }
 
     for at, gem in Gem.all {
       invariant every tried: Drop {
         tried.column > column
           or (tried.column == column and Int(tried.gem) >= at)
           or is_covered(start, tried, trials)
+      }
+
+      invariant is_in_order(trials)
+      invariant every trial in trials {
+        trial.drop.column < column or (trial.drop.column == column and Int(trial.drop.gem) < at)
       }
 
       drop = Drop { gem, column }

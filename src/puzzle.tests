@@ -42,3 +42,14 @@ test "what a puzzle says agrees with the plain version" (seed: u32) {
   expect puzzle.has_one_answer() == (clears.count(n => n == most) == 1)
   expect puzzle.decoy_count() == clears.count(n => 0 < n < most)
 }
+
+test "of two drops that tie in one column, the trigger is the color that's listed first" {
+  puzzle =
+    Puzzle.longest(board_of(".GGG.... BRYR.... BYRY.... BRYR....")) else panic("it's a puzzle")
+  expect puzzle.trigger == Drop { gem: :green, column: 0 }
+  expect puzzle.other_answers()[0] == Trial { drop: Drop { gem: :blue, column: 0 }, clears: 1 }
+}
+
+test "a board that isn't at rest has no longest cascade" {
+  expect Puzzle.longest(board_of(each("RRRR....", ".RRR.... ........"))) is none
+}
