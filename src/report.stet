@@ -1,5 +1,7 @@
 // A puzzle as it's printed: the board, the trigger and the answer, a frame at a time.
-import ./board { Board, Drop, Gem }
+part proofs/frames
+
+import ./board { Board, Drop, Gem, Spot }
 import ./columns { Cells }
 import ./drawing { Ink, Marks }
 import ./puzzle { Puzzle }
@@ -38,20 +40,50 @@ fn other_drops_text(puzzle: Puzzle) -> Text {
 
 // Returns the gem as it lands, the board just before each clear, and the board that's left.
 fn frames(puzzle: Puzzle) -> List<Frame> {
+  spec clears = puzzle.cascade.clears
+  claim result.size == clears + 2
+  claim shows_drop(puzzle, result[0]) and result[1].board == result[0].board
+  claim every number in 1..=clears { shows_clear(result[number], result[number + 1].board) }
+  claim result[clears + 1].board == puzzle.cascade.finish and result[clears + 1].marks.cells == 0
+  claim result[clears + 1].board.nothing_clears_or_falls()
+
   var board = puzzle.start.dropped(puzzle.trigger) else panic("a puzzle's trigger is legal")
   landed = Marks { cells: board.occupied() & ~puzzle.start.occupied(), symbol: '@' }
   var shown: List<Frame> = [
     Frame { caption: "drop {puzzle.trigger.gem.name}", board, marks: landed },
   ]
-  for number in 1..=puzzle.cascade.clears {
+  proof marks_the_new_gem(puzzle, shown[0])
+  spec first = board
+  for done in 0..puzzle.cascade.clears {
+    invariant board == first.after(done) and shown.size == done + 1
+    invariant shown[0].board == first and shown[0].marks == landed
+    invariant every at in 1..shown.size {
+      shown[at].board == first.after(at - 1) and shown[at].marks.cells == shown[at].board.groups()
+    }
+
     vanishing = board.groups()
-    caption = "{number}: {clear_text(board, vanishing)}"
+    caption = "{done + 1}: {clear_text(board, vanishing)}"
     shown.push(Frame { caption, board, marks: Marks { cells: vanishing } })
     board = board.cleared(vanishing)
   }
 
   shown.push(Frame { caption: "finish", board })
   shown
+}
+
+spec fn shows_drop(puzzle: Puzzle, frame: Frame) -> Bool {
+  puzzle.start.drops_to(puzzle.trigger, frame.board) and every spot: Spot {
+    spot.is_in(frame.marks.cells) == (frame.board.code_at(spot) != puzzle.start.code_at(spot))
+  }
+}
+
+// Says that a frame has groups, that just those are marked, and that the next board follows.
+spec fn shows_clear(frame: Frame, next: Board) -> Bool {
+  frame.marks.cells != 0
+    and (every spot: Spot {
+      spot.is_in(frame.marks.cells) == frame.board.is_in_group(spot)
+    })
+    and frame.board.clears_to(frame.marks.cells, next)
 }
 
 // Several colors are given by their letters, so that the caption fits above its frame.
