@@ -1,5 +1,6 @@
 // These tests run the real main on a simulated machine.
 import server/scenarios { CommandResult, run_command, start_command }
+import ./plain_reader
 
 const three: [u8] = embed "../boards/three.txt"
 const three_solved: [u8] = embed "../test/three.out"
@@ -23,6 +24,24 @@ test "compose prints puzzles, and solve agrees about the board that's printed" w
     (_, some(second)) = composed.stdout.cut_text("\n\nPuzzle 2") else panic("there are two")
     solved = run_command("solve -", input: second.lines()[2..13].join("\n"))
     expect solved == CommandResult { stdout: "Longest cascade{second}" }
+  })
+}
+
+test "all that compose prints is true, and is what was asked for" (
+  clears: Clears,
+  seed: u64,
+  is_unique: Bool,
+) with scenarios {
+  with_tool(() => {
+    options = "-c {clears} -n 2 --beam 30 -s {seed}{if is_unique { " --unique" } else { "" }}"
+    result = run_command("compose {options}")
+    reports = result.stdout.split_text("Puzzle ").list()
+    expect result.exit_code == if reports.size == 3 { 0 } else { 1 }
+    for text in reports[1..] {
+      plain_reader.expect_true(text)
+      expect text.contains(": {clears} clear")
+      expect text.contains(", one answer\n") or not is_unique
+    }
   })
 }
 

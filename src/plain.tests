@@ -80,11 +80,15 @@ pub fn Grid.is_at_rest(self) -> Bool {
   fallen == self and @vanishing().is_empty()
 }
 
+pub fn Grid.landing(self, column: Int) -> Int? {
+  @stack(column).first_where(at => @gems[at] is none)
+}
+
 pub data Outcome { clears: Int, flips: Int, finish: Grid }
 
 pub fn Grid.play(self, drop: Drop) -> Outcome? {
   var grid = copy self, clears = 0, flips = 0
-  landing = try @stack(drop.column).first_where(at => @gems[at] is none)
+  landing = try @landing(drop.column)
   grid.gems[landing] = drop.gem
   loop {
     before = grid.gravity

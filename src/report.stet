@@ -4,7 +4,7 @@ part proofs/frames
 import ./board { Board, Drop, Gem, Spot }
 import ./columns { Cells }
 import ./drawing { Ink, Marks }
-import ./puzzle { Puzzle }
+import ./puzzle { Puzzle, Trial }
 
 // Four frames fit side by side in 80 columns.
 const frames_per_row = 4
@@ -21,6 +21,7 @@ pub fn describe(title: Str, puzzle: Puzzle, ink: Ink) -> Text {
   var text = "{title}: {clears}, {flips}, {answers}\n\n"
   for line in drawing.draw(puzzle.start, ink: ink) { text.add("{line}\n") }
   text.add("\nTrigger: {drop_text(puzzle.trigger)}\n{other_drops_text(puzzle)}")
+  text.add(other_answers_text(puzzle))
   for row in frames(puzzle).chunks(frames_per_row) { text.add("\n{side_by_side(row, ink)}") }
   text
 }
@@ -29,13 +30,19 @@ fn drop_text(drop: Drop) -> Text { "{drop.gem.name} in column {drop.column + 1}"
 
 fn other_drops_text(puzzle: Puzzle) -> Text {
   decoys = puzzle.decoy_count()
-  var text = "Other legal drops: {puzzle.others.size} tried, {decoys} with a shorter cascade\n"
-  for trial in puzzle.other_answers() {
-    clears = trial.clears.with_noun("clear", "clears")
-    text.add("Also an answer: {drop_text(trial.drop)}, {clears}\n")
-  }
+  "Other legal drops: {puzzle.others.size} tried, {decoys} with a shorter cascade\n"
+}
 
+fn other_answers_text(puzzle: Puzzle) -> Text {
+  claim result.bytes == puzzle.other_answers().flat_map(trial => answer_line(trial).bytes)
+
+  var text = ""
+  for trial in puzzle.other_answers() { text.add(answer_line(trial)) }
   text
+}
+
+fn answer_line(trial: Trial) -> Text {
+  "Also an answer: {drop_text(trial.drop)}, {trial.clears.with_noun("clear", "clears")}\n"
 }
 
 // Returns the gem as it lands, the board just before each clear, and the board that's left.

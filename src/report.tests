@@ -1,4 +1,5 @@
 import ./plain { Grid, board_of }
+import ./plain_reader
 
 test "other answers are listed, and the puzzle isn't marked as having one" {
   puzzle = Puzzle.longest(board_of(".GBG.... .RRR....")) else panic("it's a puzzle")
@@ -26,4 +27,12 @@ test "the frames are the plain version's" (seed: u32) {
     expect Grid.of(frame.board.without(frame.marks.cells)) == unmarked
     expect grid.clear() == (frame.caption != "finish")
   }
+}
+
+// A trigger that isn't the longest has other answers with more clears than its own.
+test "all that's printed is true, whichever drop is the trigger" (seed: u32, choice: u8) {
+  start = plain.resting_grid(seed).board()
+  puzzles = plain.all_drops().filter_map(drop => Puzzle.of(start, drop))
+  if puzzles.is_empty() { return }
+  plain_reader.expect_true(describe("Puzzle", puzzles[Int(choice) % puzzles.size], :plain))
 }

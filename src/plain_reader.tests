@@ -1,0 +1,99 @@
+// Checks a printed puzzle as a player would: from the text alone, by the game in plain.tests. It
+// uses none of the program's code for playing, drawing or reading a board.
+import ./board { Drop, Gem }
+import ./plain { Grid }
+
+const floor_line = "==============="
+const open_line = "---------------"
+
+// From the start of one frame to the start of the next, in characters.
+const frame_spacing = 20
+
+// Reads the board and the trigger, and checks all else that's printed after the puzzle's title.
+pub fn expect_true(report: Str) {
+  sections = report.trim_end().split_text("\n\n").list()
+  start = read_grid(sections[1].lines())
+  expect start.is_at_rest()
+
+  trigger = plain.all_drops().first_where(it => sections[2].starts_with("Trigger: {name_of(it)}\n"))
+    else panic("there's no trigger")
+  outcome = start.play(trigger) else panic("the trigger isn't legal")
+  expect outcome.clears > 0
+
+  var tried = 0, decoys = 0, answers = ""
+  for drop in plain.all_drops().filter(it => it != trigger) {
+    clears = start.play(drop)?.clears else continue
+    tried += 1
+    if clears >= outcome.clears {
+      answers.add("\nAlso an answer: {name_of(drop)}, {counted(clears, "clear")}")
+    } else if clears > 0 {
+      decoys += 1
+    }
+  }
+
+  verdict = if answers == "" { "one answer" } else { "several answers" }
+  expect sections[0].cut(':').1
+    == " {counted(outcome.clears, "clear")}, {counted(outcome.flips, "flip")}, {verdict}"
+  expect sections[2].cut('\n').1
+    == "Other legal drops: {tried} tried, {decoys} with a shorter cascade{answers}"
+  expect sections[3..].flat_map(cut_into_frames) == true_frames(start, trigger)
+}
+
+fn name_of(drop: Drop) -> Text { "{drop.gem.name} in column {drop.column + 1}" }
+
+fn counted(count: Int, noun: Str) -> Text { "{count} {noun}{if count == 1 { "" } else { "s" }}" }
+
+fn initial(gem: Gem) -> Text { gem.name[..1].upper_ascii() }
+
+fn read_grid(lines: [Str]) -> Grid {
+  symbols = lines[1..9].flat_map(line => line.words().list())
+  gems =
+    symbols.map(symbol => Gem.all.find_where(gem => initial(gem) == symbol).map(at => Gem.all[at]))
+  grid = Grid { gems, gravity: if lines[0] == floor_line { :up } else { :down } }
+  expect picture(grid) == lines.join("\n")
+  grid
+}
+
+fn picture(grid: Grid, marked: [Int] = [], mark: Str = "*") -> Text {
+  symbols = List.filled_by(64, at => {
+    if marked.has(at) { "{mark}" } else { grid.gems[at].map(initial) else "." }
+  })
+
+  rows = symbols.chunks(8).map(row => row.join(" ")).join("\n")
+  (top, bottom) = if grid.gravity is :up {
+    (floor_line, open_line)
+  } else {
+    (open_line, floor_line)
+  }
+
+  "{top}\n{rows}\n{bottom}\n1 2 3 4 5 6 7 8"
+}
+
+fn cut_into_frames(section: Str) -> List<Text> {
+  lines = section.lines()
+  List.filled_by(lines[1].size.ceil_div(frame_spacing), index => {
+    lines
+      .map(line => line[frame_spacing * index..].first_bytes(frame_spacing).trim_end())
+      .join("\n")
+  })
+}
+
+fn true_frames(start: Grid, trigger: Drop) -> List<Text> {
+  var grid = copy start
+  landing = start.landing(trigger.column) else panic("the trigger isn't legal")
+  grid.gems[landing] = trigger.gem
+
+  var frames: List<Text> = ["drop {trigger.gem.name}\n{picture(grid, [landing], "@")}"]
+  loop {
+    before = copy grid
+    if not grid.clear() { break }
+    vanishing = before.vanishing()
+    gems = Gem.all.filter(gem => vanishing.any(at => before.gems[at] == gem))
+    colors = if gems.size == 1 { "{gems[0].name}" } else { gems.map(initial).join("") }
+    flip = if grid.gravity == before.gravity { "" } else { ", flip" }
+    frames.push("{frames.size}: {colors}{flip}\n{picture(before, vanishing)}")
+  }
+
+  frames.push("finish\n{picture(grid)}")
+  frames
+}
