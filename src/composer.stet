@@ -33,8 +33,16 @@ pub fn Composer.new(request: Request, seed: u64) -> Composer {
 // Returns a puzzle whose board hasn't been used yet, or none if no search finds one. If more than
 // this one are `wanted`, their searches may run now, side by side, which changes none of them.
 pub fn Composer.next_puzzle(edit self, wanted: Int = 1) -> Puzzle? {
-  claim if result is some(puzzle) { meets(puzzle, (old @request).goal) }
+  claim if result is some(puzzle) { is_as_asked(puzzle, (old @request).goal) }
   claim if result is some(puzzle) and (old @request).needs_one_answer { puzzle.has_one_answer() }
+  claim @request == old @request
+
+  // No board is given out twice.
+  claim if result is some(puzzle) {
+    not (old @used_starts).has(puzzle.start) and @used_starts.has(puzzle.start)
+  }
+
+  claim every start in old @used_starts { @used_starts.has(start) }
 
   for _ in 0..@request.tries {
     best = @next_search(wanted) else continue
@@ -45,6 +53,13 @@ pub fn Composer.next_puzzle(edit self, wanted: Int = 1) -> Puzzle? {
   }
 
   none
+}
+
+spec fn is_as_asked(puzzle: Puzzle, goal: Goal) -> Bool {
+  finish = puzzle.cascade.finish
+  puzzle.cascade.clears == goal.clears
+    and (if goal.flips is some(flips) { puzzle.cascade.flips == flips })
+    and (if goal.finish.is_empty() { finish.is_empty() } else { finish == goal.finish })
 }
 
 fn Composer.next_search(edit self, wanted: Int) -> Puzzle? {
@@ -85,6 +100,11 @@ fn attempt(request: Request, salt: u64, used_starts: Set<Board>, company: Compan
 
 // An empty finish is the same either way up.
 fn meets(puzzle: Puzzle, goal: Goal) -> Bool {
+  claim result == is_as_asked(puzzle, goal) by {
+    board.no_gems_is_empty(puzzle.cascade.finish)
+    board.no_gems_is_empty(goal.finish)
+  }
+
   cascade = puzzle.cascade
   cascade.clears == goal.clears
     and (goal.flips is none or goal.flips == cascade.flips)

@@ -21,6 +21,10 @@ pub spec fn Board.code_at(self, spot: Spot) -> Int {
   Int(spot.is_in(@ones)) + 2 * Int(spot.is_in(@twos)) + 4 * Int(spot.is_in(@fours))
 }
 
+pub spec fn Board.is_empty(self) -> Bool {
+  every spot: Spot { @code_at(spot) == 0 }
+}
+
 pub spec fn Board.are_linked(self, a: Spot, b: Spot) -> Bool {
   a.touches(b) and @code_at(a) != 0 and @code_at(a) == @code_at(b)
 }

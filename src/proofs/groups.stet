@@ -117,6 +117,20 @@ pub spec fn first_spot(cells: Cells) -> Spot {
   Spot { column: cells.trailing_zeros() / side, level: cells.trailing_zeros() % side }
 }
 
+pub proof fn occupied_has_the_gems(board: Board, spot: Spot) {
+  claim spot.is_in(board.occupied()) == (board.code_at(spot) != 0) by bits
+}
+
+pub proof fn no_gems_is_empty(board: Board) {
+  claim (board.occupied() == 0) == board.is_empty()
+
+  prove every spot: Spot { spot.is_in(board.occupied()) == (board.code_at(spot) != 0) } by {
+    occupied_has_the_gems(board, spot)
+  }
+
+  occupied_has_the_gems(board, first_spot(board.occupied()))
+}
+
 proof fn floating_would_fall(board: Board, spot: Spot) {
   claim spot.is_in(columns.floating(board.occupied())) == board.would_fall(spot) by bits
 }
