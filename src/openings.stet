@@ -1,6 +1,8 @@
 // Turns the boards that a search finds into puzzles, and picks the best.
-import ./board { Board, Drop, Gem, Gravity }
-import ./columns { floor, side }
+part proofs/live_drops
+
+import ./board { Board, Drop, Gem, Gravity, Spot }
+import ./columns { Cells, Column, Level, floor, side }
 import ./puzzle { Puzzle }
 import ./rows { Boards, lane_count }
 import ./search { Goal }
@@ -56,24 +58,55 @@ fn liveliest_first(boards: [Board]) -> List<Opening> {
   openings
 }
 
-// Counts the drops that clear anything, on boards that are at rest. Four gems can't reach across
-// five columns, so it tries two drops at a time.
+// Counts the drops that clear anything, on boards that are at rest.
 simd fn count_live_drops(starts: Boards) -> [Int; lane_count] {
+  claim every lane in 0..lane_count {
+    if starts.get(lane).is_at_rest() { result[lane] == live_drops(starts.get(lane), Gem.all) }
+  } by {
+    pairs_add_up(starts.get(lane), Gem.all.size)
+  }
+
   var counts = [0; lane_count]
-  for gem in Gem.all {
+  for at, gem in Gem.all {
+    invariant every k in 0..lane_count { counts[k] == counted(starts.get(k), at, 0) }
+
     code = u64(gem.code)
     for column in 0..side / 2 {
-      pair = u64(0xff_0000_00ff) << (side * column)
+      invariant every k in 0..lane_count { counts[k] == counted(starts.get(k), at, column) }
+
       for lane in 0..lane_count {
-        start = starts.get(lane)
-        landings = ((start.occupied() <<% 1) | floor) & ~start.occupied() & pair
-        counts[lane] =
-          counts[lane] + (start.with_code(code, landings).groups() & landings).count_ones()
+        invariant every k in 0..lane_count {
+          counts[k] == counted(starts.get(k), at, column + Int(k < lane))
+        }
+
+        counts[lane] = counts[lane] + count_live_pair(starts.get(lane), code, column)
       }
     }
   }
 
   counts
+}
+
+type LeftColumn = Int where 0 <= it < side / 2
+
+// Tries a drop in a column, and in the one that's four further on. Four gems can't reach across
+// five columns, so one board does for both.
+inline fn count_live_pair(start: Board, code: u64, column: LeftColumn) -> Int {
+  pair = landing_pair(start.occupied(), column)
+  (start.with_code(code, pair).groups() & pair).count_ones()
+}
+
+inline fn landing_pair(occupied: Cells, column: LeftColumn) -> Cells {
+  ((occupied <<% 1) | floor) & ~occupied & (u64(0xff_0000_00ff) << (side * column))
+}
+
+spec fn is_live(start: Board, gem: Gem, column: Int) -> Bool {
+  opaque
+  0 <= column < side and start.play(Drop { gem, column }) is some(cascade) and cascade.clears > 0
+}
+
+spec fn live_drops(start: Board, gems: [Gem]) -> Int {
+  gems.sum(gem => range_list(0, side).count(column => is_live(start, gem, column)))
 }
 
 fn take_back(board: Board, bit: Int, goal: Goal) -> (Board, Drop) {

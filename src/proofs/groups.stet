@@ -73,14 +73,29 @@ spec fn Board.one_more(self, a: Spot, b: Spot, c: Spot) -> Spot {
   c.pick_around(it => it != a and it != b and @are_linked(c, it))
 }
 
-proof fn near_core_is_in_group(board: Board, a: Spot) {
-  require is_near_core(a, (x, y) => board.are_linked(x, y))
-  claim board.is_in_group(a)
+proof fn core_grows_to_four(board: Board, a: Spot) {
+  spec b = board.one_more(a, a, a)
+  spec c = board.one_more(a, b, b)
 
-  b = board.one_more(a, a, a)
-  c = board.one_more(a, b, b)
-  d = board.one_more(a, b, c)
-  prove board.is_four(a, b, c, d)
+  require is_near_core(a, (x, y) => board.are_linked(x, y))
+
+  claim board.is_four(a, b, c, board.one_more(a, b, c))
+}
+
+proof fn groups_are_near_cores(board: Board, a: Spot) {
+  claim board.is_in_group(a) == is_near_core(a, (x, y) => board.are_linked(x, y))
+
+  if is_near_core(a, (x, y) => board.are_linked(x, y)) {
+    core_grows_to_four(board, a)
+  } else {
+    prove every b: Spot {
+      every c: Spot {
+        every d: Spot { not board.is_four(a, b, c, d) }
+      }
+    } by {
+      four_is_near_core(board, a, b, c, d)
+    }
+  }
 }
 
 proof fn flood_finds_groups(board: Board, a: Spot) {
@@ -95,17 +110,7 @@ proof fn flood_finds_groups(board: Board, a: Spot) {
   }
 
   flood_is_near_cores(board.links_up(), board.links(side), a)
-  if is_near_core(a, (x, y) => board.are_linked(x, y)) {
-    near_core_is_in_group(board, a)
-  } else {
-    prove every b: Spot {
-      every c: Spot {
-        every d: Spot { not board.is_four(a, b, c, d) }
-      }
-    } by {
-      four_is_near_core(board, a, b, c, d)
-    }
-  }
+  groups_are_near_cores(board, a)
 }
 
 // Returns one of the cells, if there are any.
@@ -145,4 +150,33 @@ proof fn rest_is_two_empty_masks(board: Board) {
 
   prove board.would_fall(first_spot(floating)) == (floating != 0)
   prove board.is_in_group(first_spot(board.groups())) == (board.groups() != 0)
+}
+
+// Returns the three other gems of a four, for a gem that's in a group.
+pub spec fn Board.three_more(self, a: Spot) -> (Spot, Spot, Spot) {
+  opaque
+
+  claim @is_four(a, result.0, result.1, result.2) == @is_in_group(a) by {
+    groups_are_near_cores(self, a)
+    if @is_in_group(a) { core_grows_to_four(self, a) }
+  }
+
+  b = @one_more(a, a, a)
+  c = @one_more(a, b, b)
+  (b, c, @one_more(a, b, c))
+}
+
+pub proof fn all_four_are_in_a_group(board: Board, a: Spot, b: Spot, c: Spot, d: Spot) {
+  require board.is_four(a, b, c, d)
+  claim board.is_in_group(a)
+    and board.is_in_group(b)
+    and board.is_in_group(c)
+    and board.is_in_group(d)
+
+  prove board.is_four(b, a, c, d)
+  prove board.is_four(c, a, b, d) or board.is_four(c, b, a, d)
+  prove board.is_four(d, a, b, c)
+    or board.is_four(d, b, a, c)
+    or board.is_four(d, c, a, b)
+    or board.is_four(d, c, b, a)
 }
