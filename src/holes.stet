@@ -5,8 +5,10 @@
 // It takes five gems to reach around a hole. So if a group is left, it has four gems that are all
 // over or beside the hole, or else all under or beside it. Four over it stay together if the hole
 // moves down, and four under it if the hole moves up, so each rules out the rest of a column.
-import ./board { Board }
-import ./columns { Cells, ceiling, floor, lower, raise, shift, side }
+part hole_rules, proofs/opening, proofs/touching
+
+import ./board { Board, Spot }
+import ./columns { Cells, Column, Level, ceiling, floor, has_cell, lower, raise, shift, side }
 import ./rows { Boards, Row, lane_count }
 import ./shapes { Shape, each_shape, shape_count }
 
@@ -60,14 +62,17 @@ pub inline fn touching(shape: Shape, gems: Cells) -> Cells {
   last = shape.width() - 1
   left = any_between(gems, -1, shape.bottom(0), shape.top(0))
   right = any_between(gems, last + 1, shape.bottom(last), shape.top(last))
-  left | right | shape.in_any_column(column => {
-    (before, after) = (max(column - 1, 0), min(column + 1, last))
-    (bottom, top) = (shape.bottom(column), shape.top(column))
-    under = max(1, bottom - min(shape.bottom(before), shape.bottom(after)))
-    over = max(1, max(shape.top(before), shape.top(after)) - top)
-    near = gems | raise(gems, 1) | raise(gems, under) | lower(gems, over - 1)
-    near >> (side * column + bottom)
-  })
+  left | right | shape.in_any_column(column => touching_in(shape, column, gems))
+}
+
+// The same, for the gems that are in one of the shape's columns.
+inline fn touching_in(shape: Shape, column: Int, gems: Cells) -> Cells {
+  (before, after) = (max(column - 1, 0), min(column + 1, shape.width() - 1))
+  (bottom, top) = (shape.bottom(column), shape.top(column))
+  under = max(1, bottom - min(shape.bottom(before), shape.bottom(after)))
+  over = max(1, max(shape.top(before), shape.top(after)) - top)
+  near = gems | raise(gems, 1) | raise(gems, under) | lower(gems, over - 1)
+  near >> (side * column + bottom)
 }
 
 // Returns the anchors that have a gem in a column, at a level from `bottom` up to `top`.

@@ -5,6 +5,8 @@ part of board
 // A cell's place, which may be off the board.
 pub spec data Spot { column: Int, level: Int }
 
+pub spec fn Spot.is_on_board(self) -> Bool { 0 <= @column < side and 0 <= @level < side }
+
 pub spec fn Spot.is_in(self, cells: Cells) -> Bool { has_cell(cells, @column, @level) }
 
 pub spec fn Spot.moved(self, across: Int, up: Int) -> Spot {

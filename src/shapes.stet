@@ -15,6 +15,11 @@ pub const shape_cells: [u32; shape_count] = [
   0x01_01_01_01,
 ]
 
+pub spec fn Shape.is_listed(self) -> Bool {
+  opaque
+  any index in 0..19 { @cells == shape_cells[index] }
+}
+
 // Visits each shape with its index. It's written out so that each call has a constant shape, and
 // all that depends on the shape is worked out when the program is built. With a loop here, the
 // search is 20 times slower. The warning that this is too large to inline does no harm, but after
@@ -57,4 +62,12 @@ pub inline fn Shape.in_any_column(self, cells_for: fn(Int) -> Cells) -> Cells {
   if @width() > 2 { cells |= cells_for(2) }
   if @width() > 3 { cells |= cells_for(3) }
   cells
+}
+
+pub proof fn columns_describe_the_shape(shape: Shape) {
+  require shape.is_listed()
+  claim columns.is_just(shape.cells, (column, level) => {
+    column < shape.width()
+      and shape.bottom(column) <= level < shape.bottom(column) + shape.lift(column)
+  }) by bits
 }

@@ -8,7 +8,7 @@ spec fn Spot.count_around(self, counts: fn(Spot) -> Bool) -> Int {
     + Int(counts(@moved(-1, 0)))
 }
 
-spec fn Spot.any_around(self, passes: fn(Spot) -> Bool) -> Bool {
+pub spec fn Spot.any_around(self, passes: fn(Spot) -> Bool) -> Bool {
   passes(@moved(0, 1)) or passes(@moved(0, -1)) or passes(@moved(1, 0)) or passes(@moved(-1, 0))
 }
 
