@@ -5,9 +5,9 @@
 // It takes five gems to reach around a hole. So if a group is left, it has four gems that are all
 // over or beside the hole, or else all under or beside it. Four over it stay together if the hole
 // moves down, and four under it if the hole moves up, so each rules out the rest of a column.
-part hole_rules, proofs/opening, proofs/touching
+part hole_rules, proofs/opening, proofs/touching, proofs/crossings
 
-import ./board { Board, Spot }
+import ./board { Board, Spot, first_spot, groups_are_near_cores, is_core, link_count }
 import ./columns { Cells, Column, Level, ceiling, floor, has_cell, lower, raise, shift, side }
 import ./rows { Boards, Row, lane_count }
 import ./shapes { Shape, each_shape, shape_count }

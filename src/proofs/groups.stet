@@ -13,17 +13,17 @@ pub spec fn Spot.any_around(self, passes: fn(Spot) -> Bool) -> Bool {
 }
 
 // Returns a neighbor that passes, if any does.
-spec fn Spot.pick_around(self, passes: fn(Spot) -> Bool) -> Spot {
+pub spec fn Spot.pick_around(self, passes: fn(Spot) -> Bool) -> Spot {
   if passes(@moved(0, 1)) { return @moved(0, 1) }
   if passes(@moved(0, -1)) { return @moved(0, -1) }
   if passes(@moved(1, 0)) { @moved(1, 0) } else { @moved(-1, 0) }
 }
 
-spec fn link_count(a: Spot, linked: fn(Spot, Spot) -> Bool) -> Int {
+pub spec fn link_count(a: Spot, linked: fn(Spot, Spot) -> Bool) -> Int {
   a.count_around(b => linked(a, b))
 }
 
-spec fn is_core(a: Spot, linked: fn(Spot, Spot) -> Bool) -> Bool {
+pub spec fn is_core(a: Spot, linked: fn(Spot, Spot) -> Bool) -> Bool {
   link_count(a, linked) >= 3
     or (link_count(a, linked) >= 2
       and a.any_around(b => linked(a, b) and link_count(b, linked) >= 2))
@@ -82,7 +82,7 @@ proof fn core_grows_to_four(board: Board, a: Spot) {
   claim board.is_four(a, b, c, board.one_more(a, b, c))
 }
 
-proof fn groups_are_near_cores(board: Board, a: Spot) {
+pub proof fn groups_are_near_cores(board: Board, a: Spot) {
   claim board.is_in_group(a) == is_near_core(a, (x, y) => board.are_linked(x, y))
 
   if is_near_core(a, (x, y) => board.are_linked(x, y)) {
