@@ -62,6 +62,15 @@ spec fn Hole.brings(self, gems: Cells, spot: Spot) -> Bool {
   not @has(spot) and @source(spot).is_in(gems)
 }
 
+spec fn Hole.opened(self) -> Board {
+  opaque
+  Board {
+    ones: cells_where(spot => @brings(@base.ones, spot)),
+    twos: cells_where(spot => @brings(@base.twos, spot)),
+    fours: cells_where(spot => @brings(@base.fours, spot)),
+  }
+}
+
 spec fn Hole.is_cut_at(self, column: Int, cells: Cells) -> Bool {
   opaque
   @spans(column) and @spot(column, @bottom(column)).is_in(cells)
@@ -96,4 +105,19 @@ pub proof fn cutting_is_exact(base: Board, shape: Shape, anchor: Spot, cells: Ce
   claim anchor.is_in(cutting(shape, cells)) == any column in 0..4 { hole.is_cut_at(column, cells) }
 
   cutting_by_column(hole, cells)
+}
+
+spec fn Hole.is_wanted(self) -> Bool {
+  opaque
+  @fits() and @opened().groups() == 0
+}
+
+pub proof fn sieve_is_exact(base: Board, shape: Shape, anchor: Spot) {
+  spec hole = Hole { base, shape, anchor }
+
+  require hole.is_tried()
+
+  claim anchor.is_in(sieve(base, shape)) == hole.is_wanted()
+
+  sieve_finds_every_sign(hole)
 }

@@ -5,9 +5,18 @@
 // It takes five gems to reach around a hole. So if a group is left, it has four gems that are all
 // over or beside the hole, or else all under or beside it. Four over it stay together if the hole
 // moves down, and four under it if the hole moves up, so each rules out the rest of a column.
-part hole_rules, proofs/opening, proofs/touching, proofs/crossings
+part hole_rules
+part proofs/opening
+part proofs/touching
+part proofs/crossings
+part proofs/runs
+part proofs/halves
+part proofs/grouping
+part proofs/sieve
 
-import ./board { Board, Spot, first_spot, groups_are_near_cores, is_core, link_count }
+import ./board {
+  Board, Spot, first_spot, groups_are_near_cores, is_core, link_count, occupied_has_the_gems,
+}
 import ./columns { Cells, Column, Level, ceiling, floor, has_cell, lower, raise, shift, side }
 import ./rows { Boards, Row, lane_count }
 import ./shapes { Shape, each_shape, shape_count }
@@ -33,11 +42,13 @@ pub simd fn find(bases: Boards, edit anchors: Anchors) {
 simd fn find_in_any(bases: Boards, edit anchors: Anchors) {
   for lane in 0..lane_count {
     base = bases.get(lane)
-    each_shape((index, shape) => {
-      spoiled = Half { base, shape, is_over: false }.grouping() | grouping_beside(base, shape)
-      anchors[lane_count * index + lane] = liftable(base, shape) & ~spoiled
-    })
+    each_shape((index, shape) => { anchors[lane_count * index + lane] = sieve(base, shape) })
   }
+}
+
+inline fn sieve(base: Board, shape: Shape) -> Cells {
+  spoiled = Half { base, shape, is_over: false }.grouping() | grouping_beside(base, shape)
+  liftable(base, shape) & ~spoiled
 }
 
 // If a board's only group has four gems, a hole that lifts any of them has no group under it.
@@ -84,11 +95,15 @@ inline fn any_between(gems: Cells, column: Int, bottom: Int, top: Int) -> Cells 
 
 // Returns the anchors at which the hole fits, rests on something and has no group over it.
 inline fn liftable(base: Board, shape: Shape) -> Cells {
-  blocked = shape.in_any_column(column => {
-    ~(cuts(base, shape.lift(column)) >> (side * column + shape.bottom(column)))
-  })
+  ~blocked(base, shape) & ~Half { base, shape, is_over: true }.grouping()
+}
 
-  ~blocked & ~Half { base, shape, is_over: true }.grouping()
+inline fn blocked(base: Board, shape: Shape) -> Cells {
+  shape.in_any_column(column => blocked_in(base, shape, column))
+}
+
+inline fn blocked_in(base: Board, shape: Shape, column: Int) -> Cells {
+  ~(cuts(base, shape.lift(column)) >> (side * column + shape.bottom(column)))
 }
 
 // Returns the cells from which a column can be lifted, and then has no four of a color in a line.

@@ -1,6 +1,27 @@
 // What an opened board holds, and where a hole can be cut.
 part of holes
 
+spec fn cells_where(belongs: fn(Spot) -> Bool) -> Cells {
+  opaque
+
+  claim every spot: Spot { spot.is_in(result) == (spot.is_on_board() and belongs(spot)) }
+
+  first_cells_where(64, belongs)
+}
+
+spec fn first_cells_where(count: Int, belongs: fn(Spot) -> Bool) -> Cells {
+  require count <= 64
+  claim every bit in 0..64 {
+    has_bit(result, bit)
+      == (bit < count and belongs(Spot { column: bit / side, level: bit % side }))
+  }
+
+  if count <= 0 { return 0 }
+  last = count - 1
+  first_cells_where(last, belongs)
+    | (if belongs(Spot { column: last / side, level: last % side }) { u64(1) <<% last } else { 0 })
+}
+
 spec fn Hole.top(self, column: Int) -> Int { @bottom(column) + @lift(column) }
 
 spec fn Hole.is_open(self) -> Bool {
@@ -79,6 +100,20 @@ proof fn geometry(hole: Hole) {
   }
 }
 
+proof fn opened_at(hole: Hole, spot: Spot) {
+  require hole.is_open()
+  claim hole.opened().code_at(spot)
+    == if hole.has(spot) { 0 } else { hole.base.code_at(hole.source(spot)) }
+
+  geometry(hole)
+  gems_are_stacked(
+    hole.base,
+    spot.column,
+    side - hole.lift(spot.column - hole.anchor.column),
+    hole.source(spot).level,
+  )
+}
+
 proof fn shape_at(hole: Hole, column: Column) {
   require hole.is_open(), hole.spans(column)
   claim hole.shape.width() == hole.width() and hole.shape.lift(column) == hole.lift(column)
@@ -106,16 +141,18 @@ proof fn shifted_at(cells: Cells, spot: Spot, across: Int, up: Int) {
 
 proof fn sets_at(spot: Spot, a: Cells, b: Cells) {
   claim spot.is_in(a | b) == (spot.is_in(a) or spot.is_in(b))
-  claim spot.is_in(a & b) == (spot.is_in(a) and spot.is_in(b))
+  claim spot.is_in(a & ~b) == (spot.is_in(a) and not spot.is_in(b))
   claim spot.is_in(~a) == (spot.is_on_board() and not spot.is_in(a))
 }
 
-proof fn any_column_at(shape: Shape, spot: Spot, cells_for: fn(Int) -> Cells) {
-  claim spot.is_in(shape.in_any_column(cells_for))
-    == (spot.is_in(cells_for(0))
-      or (shape.width() > 1 and spot.is_in(cells_for(1)))
-      or (shape.width() > 2 and spot.is_in(cells_for(2)))
-      or (shape.width() > 3 and spot.is_in(cells_for(3))))
+proof fn any_column_at(spot: Spot, width: Int, a: Cells, b: Cells, c: Cells, d: Cells) {
+  spec two = if width > 1 { a | b } else { a }
+  spec three = if width > 2 { two | c } else { two }
+  claim spot.is_in(if width > 3 { three | d } else { three })
+    == (spot.is_in(a)
+      or (width > 1 and spot.is_in(b))
+      or (width > 2 and spot.is_in(c))
+      or (width > 3 and spot.is_in(d)))
 }
 
 proof fn cutting_within(hole: Hole, cells: Cells, column: Column) {
@@ -150,9 +187,20 @@ proof fn cutting_by_column(hole: Hole, cells: Cells) {
   cutting_within(hole, cells, 1)
   cutting_within(hole, cells, 2)
   cutting_within(hole, cells, 3)
-  any_column_at(hole.shape, hole.anchor, column => if hole.shape.bottom(column) < side {
-    lower(cells >> (side * column), hole.shape.bottom(column))
+  any_column_at(
+    hole.anchor,
+    hole.width(),
+    hole.cutting_in(0, cells),
+    hole.cutting_in(1, cells),
+    hole.cutting_in(2, cells),
+    hole.cutting_in(3, cells),
+  )
+}
+
+spec fn Hole.cutting_in(self, column: Column, cells: Cells) -> Cells {
+  if @shape.bottom(column) < side {
+    lower(cells >> (side * column), @shape.bottom(column))
   } else {
     0
-  })
+  }
 }

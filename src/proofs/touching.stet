@@ -120,7 +120,14 @@ proof fn touching_by_column(hole: Hole, gems: Cells) {
   last = hole.shape.width() - 1
   left = any_between(gems, -1, hole.shape.bottom(0), hole.shape.top(0))
   right = any_between(gems, last + 1, hole.shape.bottom(last), hole.shape.top(last))
-  any_column_at(hole.shape, hole.anchor, column => touching_in(hole.shape, column, gems))
+  any_column_at(
+    hole.anchor,
+    hole.width(),
+    touching_in(hole.shape, 0, gems),
+    if hole.spans(1) { touching_in(hole.shape, 1, gems) } else { 0 },
+    if hole.spans(2) { touching_in(hole.shape, 2, gems) } else { 0 },
+    if hole.spans(3) { touching_in(hole.shape, 3, gems) } else { 0 },
+  )
   sets_at(hole.anchor, left, right)
   sets_at(
     hole.anchor,
