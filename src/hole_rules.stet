@@ -121,3 +121,13 @@ pub proof fn sieve_is_exact(base: Board, shape: Shape, anchor: Spot) {
 
   sieve_finds_every_sign(hole)
 }
+
+pub proof fn quick_sieve_is_exact(base: Board, shape: Shape, anchor: Spot) {
+  spec hole = Hole { base, shape, anchor }
+
+  require hole.is_tried(), base.groups().count_ones() <= 4
+
+  claim anchor.is_in(quick_sieve(base, shape, breaking_cuts(base.groups()))) == hole.is_wanted()
+
+  breaking_is_enough(hole)
+}

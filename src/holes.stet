@@ -12,10 +12,11 @@ part proofs/crossings
 part proofs/runs
 part proofs/halves
 part proofs/grouping
-part proofs/sieve
+part proofs/sieve, proofs/breaking
 
 import ./board {
-  Board, Spot, first_spot, groups_are_near_cores, is_core, link_count, occupied_has_the_gems,
+  Board, Spot, all_four_are_in_a_group, first_spot, groups_are_near_cores, is_core, link_count,
+  occupied_has_the_gems,
 }
 import ./columns { Cells, Column, Level, ceiling, floor, has_cell, lower, raise, shift, side }
 import ./rows { Boards, Row, lane_count }
@@ -55,12 +56,19 @@ inline fn sieve(base: Board, shape: Shape) -> Cells {
 simd fn find_breaking(bases: Boards, groups: Row, edit anchors: Anchors) {
   for lane in 0..lane_count {
     base = bases.get(lane)
-    group = groups[lane]
-    breaking = if group == 0 { ~u64(0) } else { columns.at_or_below(group) }
+    breaking = breaking_cuts(groups[lane])
     each_shape((index, shape) => {
-      anchors[lane_count * index + lane] = liftable(base, shape) & cutting(shape, breaking)
+      anchors[lane_count * index + lane] = quick_sieve(base, shape, breaking)
     })
   }
+}
+
+inline fn breaking_cuts(group: Cells) -> Cells {
+  if group == 0 { ~u64(0) } else { columns.at_or_below(group) }
+}
+
+inline fn quick_sieve(base: Board, shape: Shape, breaking: Cells) -> Cells {
+  liftable(base, shape) & cutting(shape, breaking)
 }
 
 // Returns the anchors at which the shape's lowest cell in some column is one of the cells.
