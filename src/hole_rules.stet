@@ -112,22 +112,22 @@ spec fn Hole.is_wanted(self) -> Bool {
   @fits() and @opened().groups() == 0
 }
 
-pub proof fn sieve_is_exact(base: Board, shape: Shape, anchor: Spot) {
-  spec hole = Hole { base, shape, anchor }
-
-  require hole.is_tried()
-
-  claim anchor.is_in(sieve(base, shape)) == hole.is_wanted()
-
-  sieve_finds_every_sign(hole)
+// Says that a set has the anchors of the wanted holes, and no others.
+spec fn is_sieved(base: Board, shape: Shape, anchors: Cells) -> Bool {
+  opaque
+  every anchor: Spot {
+    hole = Hole { base, shape, anchor }
+    not hole.is_tried() or anchor.is_in(anchors) == hole.is_wanted()
+  }
 }
 
-pub proof fn quick_sieve_is_exact(base: Board, shape: Shape, anchor: Spot) {
-  spec hole = Hole { base, shape, anchor }
-
-  require hole.is_tried(), base.groups().count_ones() <= 4
-
-  claim anchor.is_in(quick_sieve(base, shape, breaking_cuts(base.groups()))) == hole.is_wanted()
-
-  breaking_is_enough(hole)
+spec fn lane_is_sieved(bases: Boards, anchors: Anchors, lane: rows.Lane, shapes_done: Int) -> Bool {
+  every index in 0..shape_count {
+    index >= shapes_done
+      or is_sieved(
+        bases.get(lane),
+        Shape { cells: shapes.shape_cells[index] },
+        anchors[lane_count * index + lane],
+      )
+  }
 }

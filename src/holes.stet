@@ -27,8 +27,14 @@ pub type Anchors = [Cells; lane_count * shape_count]
 
 // The boards have no floating gems.
 pub simd fn find(bases: Boards, edit anchors: Anchors) {
+  claim every k in 0..lane_count { lane_is_sieved(bases, anchors, k, shape_count) }
+
   var groups: Row = [0; lane_count], most_gems = 0
   for lane in 0..lane_count {
+    invariant every k in 0..lane {
+      groups[k] == bases.get(k).groups() and groups[k].count_ones() <= most_gems
+    }
+
     groups[lane] = bases.get(lane).groups()
     most_gems = max(most_gems, groups[lane].count_ones())
   }
@@ -41,20 +47,34 @@ pub simd fn find(bases: Boards, edit anchors: Anchors) {
 }
 
 simd fn find_in_any(bases: Boards, edit anchors: Anchors) {
+  claim every k in 0..lane_count { lane_is_sieved(bases, anchors, k, shape_count) }
+
   for lane in 0..lane_count {
+    invariant every k in 0..lane { lane_is_sieved(bases, anchors, k, shape_count) }
+
     base = bases.get(lane)
     each_shape((index, shape) => { anchors[lane_count * index + lane] = sieve(base, shape) })
   }
 }
 
 inline fn sieve(base: Board, shape: Shape) -> Cells {
+  claim is_sieved(base, shape, result) by { sieve_is_sieved(base, shape) }
+
   spoiled = Half { base, shape, is_over: false }.grouping() | grouping_beside(base, shape)
   liftable(base, shape) & ~spoiled
 }
 
 // If a board's only group has four gems, a hole that lifts any of them has no group under it.
 simd fn find_breaking(bases: Boards, groups: Row, edit anchors: Anchors) {
+  proved require every k in 0..lane_count {
+    groups[k] == bases.get(k).groups() and groups[k].count_ones() <= 4
+  }
+
+  claim every k in 0..lane_count { lane_is_sieved(bases, anchors, k, shape_count) }
+
   for lane in 0..lane_count {
+    invariant every k in 0..lane { lane_is_sieved(bases, anchors, k, shape_count) }
+
     base = bases.get(lane)
     breaking = breaking_cuts(groups[lane])
     each_shape((index, shape) => {
@@ -68,6 +88,12 @@ inline fn breaking_cuts(group: Cells) -> Cells {
 }
 
 inline fn quick_sieve(base: Board, shape: Shape, breaking: Cells) -> Cells {
+  claim if base.groups().count_ones() <= 4 and breaking == breaking_cuts(base.groups()) {
+    is_sieved(base, shape, result)
+  } by {
+    quick_sieve_is_sieved(base, shape)
+  }
+
   liftable(base, shape) & cutting(shape, breaking)
 }
 

@@ -263,7 +263,7 @@ proof fn breaking_is_enough(hole: Hole) {
 
   require hole.is_tried(), base.groups().count_ones() <= 4
 
-  claim anchor.is_in(quick_sieve(base, shape, breaking)) == hole.is_wanted()
+  claim anchor.is_in(liftable(base, shape) & cutting(shape, breaking)) == hole.is_wanted()
 
   sieve_returns(base, shape)
   cutting_returns(shape, breaking)
@@ -287,4 +287,20 @@ proof fn cutting_returns(shape: Shape, cells: Cells) {
 
 proof fn both_at(spot: Spot, a: Cells, b: Cells) {
   claim spot.is_in(a & b) == (spot.is_in(a) and spot.is_in(b))
+}
+
+proof fn quick_sieve_is_sieved(base: Board, shape: Shape) {
+  spec anchors = liftable(base, shape) & cutting(shape, breaking_cuts(base.groups()))
+
+  require base.groups().count_ones() <= 4
+
+  claim is_sieved(base, shape, anchors)
+
+  prove every anchor: Spot {
+    not Hole { base, shape, anchor }.is_tried()
+      or anchor.is_in(anchors) == Hole { base, shape, anchor }.is_wanted()
+  } by {
+    hole = Hole { base, shape, anchor }
+    if hole.is_tried() { breaking_is_enough(hole) }
+  }
 }

@@ -439,7 +439,10 @@ proof fn sieve_finds_every_sign(hole: Hole) {
 
   require hole.is_tried()
 
-  claim anchor.is_in(sieve(base, shape)) == hole.is_wanted()
+  claim anchor.is_in(
+    liftable(base, shape)
+      & ~(Half { base, shape, is_over: false }.grouping() | grouping_beside(base, shape))
+  ) == hole.is_wanted()
 
   sieve_returns(base, shape)
   (under, beside) = (Half { base, shape, is_over: false }.grouping(), grouping_beside(base, shape))
@@ -450,4 +453,18 @@ proof fn sieve_finds_every_sign(hole: Hole) {
   grouping_is_exact(View { hole, is_over: false })
   beside_is_exact(hole)
   spoiled_holes_leave_groups(hole)
+}
+
+proof fn sieve_is_sieved(base: Board, shape: Shape) {
+  spec anchors = liftable(base, shape)
+    & ~(Half { base, shape, is_over: false }.grouping() | grouping_beside(base, shape))
+  claim is_sieved(base, shape, anchors)
+
+  prove every anchor: Spot {
+    not Hole { base, shape, anchor }.is_tried()
+      or anchor.is_in(anchors) == Hole { base, shape, anchor }.is_wanted()
+  } by {
+    hole = Hole { base, shape, anchor }
+    if hole.is_tried() { sieve_finds_every_sign(hole) }
+  }
 }
