@@ -100,10 +100,7 @@ fn attempt(request: Request, salt: u64, used_starts: Set<Board>, company: Compan
 
 // An empty finish is the same either way up.
 fn meets(puzzle: Puzzle, goal: Goal) -> Bool {
-  claim result == is_as_asked(puzzle, goal) by {
-    board.no_gems_is_empty(puzzle.cascade.finish)
-    board.no_gems_is_empty(goal.finish)
-  }
+  claim result == is_as_asked(puzzle, goal) by { board.no_gems_is_empty(puzzle.cascade.finish) }
 
   cascade = puzzle.cascade
   cascade.clears == goal.clears

@@ -58,7 +58,9 @@ simd fn find_in_any(bases: Boards, edit anchors: Anchors) {
 }
 
 inline fn sieve(base: Board, shape: Shape) -> Cells {
-  claim is_sieved(base, shape, result) by { sieve_is_sieved(base, shape) }
+  claim is_sieved(base, shape, result) by {
+    if shape.is_listed() { sieve_is_sieved(base, shape) }
+  }
 
   spoiled = Half { base, shape, is_over: false }.grouping() | grouping_beside(base, shape)
   liftable(base, shape) & ~spoiled
@@ -91,7 +93,7 @@ inline fn quick_sieve(base: Board, shape: Shape, breaking: Cells) -> Cells {
   claim if base.groups().count_ones() <= 4 and breaking == breaking_cuts(base.groups()) {
     is_sieved(base, shape, result)
   } by {
-    quick_sieve_is_sieved(base, shape)
+    if shape.is_listed() { quick_sieve_is_sieved(base, shape) }
   }
 
   liftable(base, shape) & cutting(shape, breaking)

@@ -68,17 +68,11 @@ simd fn count_live_drops(starts: Boards) -> [Int; lane_count] {
 
   var counts = [0; lane_count]
   for at, gem in Gem.all {
-    invariant every k in 0..lane_count { counts[k] == counted(starts.get(k), at, 0) }
-
     code = u64(gem.code)
     for column in 0..side / 2 {
       invariant every k in 0..lane_count { counts[k] == counted(starts.get(k), at, column) }
 
       for lane in 0..lane_count {
-        invariant every k in 0..lane_count {
-          counts[k] == counted(starts.get(k), at, column + Int(k < lane))
-        }
-
         counts[lane] = counts[lane] + count_live_pair(starts.get(lane), code, column)
       }
     }

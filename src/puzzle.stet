@@ -105,9 +105,6 @@ fn try_every_drop(start: Board) -> List<Trial> {
 
   var trials = List<Trial>()
   for column in 0..side {
-    invariant every tried: Drop { tried.column >= column or is_covered(start, tried, trials) }
-    invariant is_in_order(trials) and every trial in trials { trial.drop.column < column }
-
     for at, gem in Gem.all {
       invariant every tried: Drop {
         tried.column > column
@@ -115,7 +112,6 @@ fn try_every_drop(start: Board) -> List<Trial> {
           or is_covered(start, tried, trials)
       }
 
-      invariant is_in_order(trials)
       invariant every trial in trials {
         trial.drop.column < column or (trial.drop.column == column and Int(trial.drop.gem) < at)
       }

@@ -63,7 +63,6 @@ fn frames(puzzle: Puzzle) -> List<Frame> {
   spec first = board
   for done in 0..puzzle.cascade.clears {
     invariant board == first.after(done) and shown.size == done + 1
-    invariant shown[0].board == first and shown[0].marks == landed
     invariant every at in 1..shown.size {
       shown[at].board == first.after(at - 1) and shown[at].marks.cells == shown[at].board.groups()
     }

@@ -31,8 +31,6 @@ proof fn cutting_is_breaking(hole: Hole) {
 
   prove every column in 0..4 {
     if hole.is_cut_at(column, columns.at_or_below(group)) { hole.breaks_group() }
-  } by {
-    cut_is_under_a_cell(hole, group, column)
   }
 
   prove every spot: Spot {
@@ -42,8 +40,6 @@ proof fn cutting_is_breaking(hole: Hole) {
   } by {
     column = spot.column - hole.anchor.column
     cut_is_under_a_cell(hole, group, column)
-    prove hole.spot(column, spot.level) == spot
-    prove hole.is_cut_at(column, columns.at_or_below(group))
   }
 }
 
@@ -56,8 +52,6 @@ proof fn unbroken_group_is_left(hole: Hole) {
   all_four_are_in_a_group(hole.base, a, b, c, d)
   prove every it: Spot {
     if hole.base.is_in_group(it) { hole.opened().code_at(it) == hole.base.code_at(it) }
-  } by {
-    opened_at(hole, it)
   }
 
   prove hole.opened().is_four(a, b, c, d)
@@ -90,7 +84,6 @@ proof fn low_gems_are_unmoved(hole: Hole, spot: Spot) {
   claim if hole.has(spot) { hole.opened().code_at(spot) == 0 }
 
   unmoved_at(hole, spot)
-  opened_at(hole, spot)
 }
 
 // Says that a gem doesn't move, and that going `away` from it doesn't lead back to the hole.
@@ -225,11 +218,12 @@ proof fn broken_four_leaves_none(hole: Hole) {
   if hole.unmoved().groups() == 0 { return }
   a = first_spot(hole.unmoved().groups())
   (b, c, d) = hole.unmoved().three_more(a)
+
+  // Four gems that don't move were a four in the base, and the lifted gem would be a fifth.
   unmoved_at(hole, a)
   unmoved_at(hole, b)
   unmoved_at(hole, c)
   unmoved_at(hole, d)
-  prove hole.unmoved().is_four(a, b, c, d)
   prove not hole.lifts(a) and not hole.lifts(b) and not hole.lifts(c) and not hole.lifts(d)
   all_four_are_in_a_group(hole.base, a, b, c, d)
   four_leave_no_fifth(group, a, b, c, d)
@@ -265,8 +259,6 @@ proof fn breaking_is_enough(hole: Hole) {
 
   claim anchor.is_in(liftable(base, shape) & cutting(shape, breaking)) == hole.is_wanted()
 
-  sieve_returns(base, shape)
-  cutting_returns(shape, breaking)
   both_at(anchor, liftable(base, shape), cutting(shape, breaking))
   liftable_is_exact(hole)
   if not hole.fits() { return }
@@ -280,11 +272,6 @@ proof fn breaking_is_enough(hole: Hole) {
   }
 }
 
-proof fn cutting_returns(shape: Shape, cells: Cells) {
-  require shape.is_listed()
-  claim cutting(shape, cells) returns _
-}
-
 proof fn both_at(spot: Spot, a: Cells, b: Cells) {
   claim spot.is_in(a & b) == (spot.is_in(a) and spot.is_in(b))
 }
@@ -292,7 +279,7 @@ proof fn both_at(spot: Spot, a: Cells, b: Cells) {
 proof fn quick_sieve_is_sieved(base: Board, shape: Shape) {
   spec anchors = liftable(base, shape) & cutting(shape, breaking_cuts(base.groups()))
 
-  require base.groups().count_ones() <= 4
+  require shape.is_listed(), base.groups().count_ones() <= 4
 
   claim is_sieved(base, shape, anchors)
 

@@ -101,6 +101,7 @@ proof fn core_has_sign(board: Board, core: Spot, pivot: Int) {
   if links_from(board, core) >= 3 {
     star_has_sign(board, core, pivot)
   } else if next.column + next.level > core.column + core.level {
+    // A path is taken from whichever of its middle gems is lower, or further left.
     path_has_sign(board, core, next, pivot)
   } else {
     path_has_sign(board, next, core, pivot)

@@ -27,8 +27,6 @@ proof fn runs_beside_stay(hole: Hole, spot: Spot, away: Int) {
 
   prove every it: Spot {
     hole.lifts(it) or hole.opened().code_at(it) == hole.base.code_at(it)
-  } by {
-    opened_at(hole, it)
   }
 }
 
@@ -267,7 +265,6 @@ proof fn grouping_is_exact(view: View) {
   claim hole.anchor.is_in(view.half().grouping())
     == any column in -1..hole.width() { view.has_crossing(column) }
 
-  grouping_returns(view.half())
   grouping_has_three_parts(view)
   passes_are_exact(view, last)
   last_column_is_exact(view)
@@ -286,12 +283,10 @@ proof fn last_column_is_exact(view: View) {
   claim view.is_ruled_out(into_last) == view.has_crossing(last - 1)
   claim view.is_ruled_out(from_last) == view.has_crossing(last)
 
-  grouping_returns(view.half())
-  column_geometry(hole, last)
   passes_are_exact(view, last)
   flank_holds(view, false)
   own_runs_hold(view, last)
   joined_runs_hold(view, beyond, last, last)
   across_is_exact(view, view.left(last), view.joined(beyond, last, last), last - 1)
-  across_is_exact(view, view.own(last), beyond, last)
+  across_is_exact(view, view.own(last), beyond, last)  // The links that leave the last column.
 }

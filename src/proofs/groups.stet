@@ -175,8 +175,4 @@ pub proof fn all_four_are_in_a_group(board: Board, a: Spot, b: Spot, c: Spot, d:
 
   prove board.is_four(b, a, c, d)
   prove board.is_four(c, a, b, d) or board.is_four(c, b, a, d)
-  prove board.is_four(d, a, b, c)
-    or board.is_four(d, b, a, c)
-    or board.is_four(d, c, a, b)
-    or board.is_four(d, c, b, a)
 }

@@ -52,7 +52,6 @@ proof fn half_at(view: View, column: Int, level: Int) {
 
   claim if view.hole.has(view.hole.spot(column, level)) or not (0 <= level < side) { code == 0 }
 
-  column_geometry(view.hole, column)
   opened_at(view.hole, view.hole.spot(column, level))
 }
 
@@ -157,7 +156,6 @@ proof fn own_runs_hold(view: View, column: Column) {
   claim view.is_held(view.own(column), column, 0)
 
   column_geometry(view.hole, column)
-  own_runs_are_nested(view.links(column), view.is_over, view.edge(column))
   prove every level in 0..side { view.is_held_at(view.own(column), column, 0, level) } by {
     own_runs_hold_at(view, column, level)
   }

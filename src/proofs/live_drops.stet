@@ -150,7 +150,6 @@ proof fn new_group_has_the_new_gem(before: Board, after: Board, added: Spot) {
   (b, c, d) = after.three_more(a)
   if after.groups() != 0 {
     board.all_four_are_in_a_group(after, a, b, c, d)
-    prove not before.is_in_group(a)
     prove not before.is_four(a, b, c, d)
   }
 }

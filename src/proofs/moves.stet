@@ -95,7 +95,7 @@ proof fn digits_are_the_gems(board: Board, column: Int, left_out: Cells) {
 
   codes = range_list(0, side).map(row => board.code_in_row(column, row, left_out))
   digits_read_back(codes, side)
-  prove number_of(codes, 8) == board.octal(column, left_out) by { unfold number_of(codes, 8) 9 }
+  prove number_of(codes, 8) == board.octal(column, left_out)
 }
 
 proof fn falling_keeps_digits(board: Board, vanishing: Cells, column: Column) {
@@ -117,7 +117,7 @@ proof fn clear_keeps_order(board: Board, vanishing: Cells, is_flip: Bool) {
   } by {
     falling_keeps_digits(board, vanishing, column)
     digits_are_the_gems(board, column, vanishing)
-    digits_are_the_gems(after, column, 0)
+    digits_are_the_gems(after, column, 0)  // Equal numbers have equal digits.
   }
 
   claim every spot: Spot { not after.would_fall(spot) } by { nothing_is_left_floating(rest, spot) }

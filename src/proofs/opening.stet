@@ -53,7 +53,6 @@ proof fn shapes_are_regular(hole: Hole) {
     if hole.spans(column) { hole.is_regular_at(column) } else { hole.lift(column) == 0 }
   } by {
     column_is_regular(hole.shape, column)
-    column_is_regular(hole.shape, column + 1)
   }
 }
 
@@ -126,6 +125,21 @@ proof fn shape_at(hole: Hole, column: Column) {
 proof fn top_is_over_the_lift(shape: Shape, column: Column) {
   require shape.is_listed(), column < shape.width()
   claim shape.top(column) == shape.bottom(column) + shape.lift(column)
+
+  // A proof by bits can't follow `bit_width`, so this says where the highest bit is.
+  top = shape.bottom(column) + shape.lift(column)
+  prove 1 <= top <= 4 by bits
+  prove shape_byte(shape, column) >> (top - 1) == 1 by bits
+  width_is_over_the_highest_bit(shape_byte(shape, column), top)
+}
+
+spec fn shape_byte(shape: Shape, column: Column) -> Cells {
+  shift(shape.cells, -side * column) & 0xff
+}
+
+proof fn width_is_over_the_highest_bit(byte: Cells, width: Level) {
+  require width > 0, byte >> (width - 1) == 1
+  claim byte.bit_width() == width
 }
 
 proof fn shifted_at(cells: Cells, spot: Spot, across: Int, up: Int) {
@@ -160,18 +174,6 @@ proof fn cutting_within(hole: Hole, cells: Cells, column: Column) {
   claim hole.is_cut_at(column, cells)
     == (hole.spans(column)
       and hole.anchor.is_in(lower(cells >> (side * column), hole.shape.bottom(column))))
-
-  geometry(hole)
-  if hole.spans(column) {
-    shape_at(hole, column)
-    lowered_at(cells, hole.anchor, column, hole.shape.bottom(column))
-  }
-}
-
-proof fn lowered_at(cells: Cells, spot: Spot, across: Column, up: Level) {
-  require spot.is_on_board()
-  claim spot.is_in(lower(cells >> (side * across), up))
-    == spot.moved(across, up).is_in(cells) by bits
 }
 
 proof fn cutting_by_column(hole: Hole, cells: Cells) {
@@ -179,28 +181,10 @@ proof fn cutting_by_column(hole: Hole, cells: Cells) {
   claim hole.anchor.is_in(cutting(hole.shape, cells))
     == any column in 0..4 { hole.is_cut_at(column, cells) }
 
-  prove every column in 0..4 { not hole.spans(column) or hole.shape.bottom(column) < side } by {
-    column_is_regular(hole.shape, column)
-  }
+  prove every column in 0..4 { not hole.spans(column) or hole.shape.bottom(column) < side }
 
   cutting_within(hole, cells, 0)
   cutting_within(hole, cells, 1)
   cutting_within(hole, cells, 2)
   cutting_within(hole, cells, 3)
-  any_column_at(
-    hole.anchor,
-    hole.width(),
-    hole.cutting_in(0, cells),
-    hole.cutting_in(1, cells),
-    hole.cutting_in(2, cells),
-    hole.cutting_in(3, cells),
-  )
-}
-
-spec fn Hole.cutting_in(self, column: Column, cells: Cells) -> Cells {
-  if @shape.bottom(column) < side {
-    lower(cells >> (side * column), @shape.bottom(column))
-  } else {
-    0
-  }
 }

@@ -26,10 +26,6 @@ spec fn Runs.has_three(self, spot: Spot, depth: Int) -> Bool {
   )
 }
 
-proof fn own_runs_are_nested(links: Cells, is_over: Bool, edge: Edge) {
-  claim Runs.of(links, outward_of(is_over), edge).is_nested() by bits
-}
-
 proof fn own_runs_at(
   links: Cells,
   is_over: Bool,

@@ -48,7 +48,6 @@ proof fn cuts_at(base: Board, lift: Level, cut: Spot) {
   lined = columns.at_or_below(lines) | columns.at_or_above(raise(lines, 4))
   crowded = columns.whole_columns((base.occupied() >> (side - lift)) & floor)
   cut_masks_at(base.occupied(), lines, lift, cut)
-  occupied_has_the_gems(base, cut.moved(0, -1))
   occupied_has_the_gems(base, highest)
   sets_at(cut, supported, lined)
   sets_at(cut, supported & ~lined, crowded)
@@ -76,7 +75,6 @@ proof fn blocked_at(hole: Hole, column: Column) {
   if not hole.spans(column) or hole.bottom(column) >= side { return }
   column_is_regular(hole.shape, column)
   cuts_at(hole.base, hole.lift(column), hole.spot(column, hole.bottom(column)))
-  shifted_at(cuts(hole.base, hole.lift(column)), hole.anchor, column, hole.shape.bottom(column))
 }
 
 // A cut that's past the ceiling is read from the next column's bits. But then this one is blocked.
@@ -113,7 +111,6 @@ proof fn unblocked_holes_fit(hole: Hole) {
   lowest = lowest_column(hole.shape)
   shapes_are_regular(hole)
   lowest_column_reaches_all(hole.shape)
-  prove hole.spans(lowest) and hole.bottom(lowest) == hole.anchor.level
   blocked_at(hole, lowest)
   if not hole.fits_in(lowest) { return }
   gems_are_stacked(
@@ -122,7 +119,6 @@ proof fn unblocked_holes_fit(hole: Hole) {
     side - hole.lift(lowest),
     hole.bottom(lowest) - 1,
   )
-  prove hole.top(lowest) <= side
   prove every column in 0..4 {
     hole.is_blocked_in(column)
       == (hole.spans(column) and (not hole.fits_in(column) or hole.keeps_line_in(column)))
@@ -227,7 +223,6 @@ proof fn liftable_is_exact(hole: Hole) {
 
   sieve_returns(base, shape)
   blocked_is_exact(hole)
-  sets_at(anchor, blocked(base, shape), 0)
   sets_at(anchor, ~blocked(base, shape), Half { base, shape, is_over: true }.grouping())
   if hole.fits() { grouping_is_exact(View { hole, is_over: true }) }
 }
@@ -341,10 +336,7 @@ proof fn beside_is_exact(hole: Hole) {
   require hole.is_open()
   claim hole.anchor.is_in(grouping_beside(hole.base, hole.shape)) == hole.has_sign_beside()
 
-  shape_at(hole, 0)
   spread_ends_at(ends_of(hole.base, true), ends_of(hole.base, false), hole.width(), hole.anchor)
-  unfold ends_of(hole.base, true)
-  unfold ends_of(hole.base, false)
 }
 
 proof fn end_is_a_sign(hole: Hole, spot: Spot) {
@@ -388,7 +380,6 @@ proof fn sign_is_found(hole: Hole, spot: Spot) {
   prove spot.is_on_board() and next.is_on_board()
   if column < -1 or column >= hole.width() {
     end_is_a_sign(hole, Spot { column: spot.column + Int(column < 0), level: spot.level })
-    prove hole.has_sign_beside()
     return
   }
 
@@ -397,7 +388,6 @@ proof fn sign_is_found(hole: Hole, spot: Spot) {
   opened_at(hole, next)
   view = View { hole, is_over: hole.lifts(spot) or hole.lifts(next) }
   prove view.has_crossing_at(column, spot.level)
-  prove view.has_crossing(column)
 }
 
 proof fn spoiled_holes_leave_groups(hole: Hole) {
@@ -420,8 +410,6 @@ proof fn spoiled_holes_leave_groups(hole: Hole) {
 
   prove every spot: Spot {
     not starts_line(opened, spot) and not is_crossing(opened, spot, pivot)
-  } by {
-    prove not is_sign(opened, spot, pivot)
   }
 
   prove every spot: Spot {
@@ -430,7 +418,6 @@ proof fn spoiled_holes_leave_groups(hole: Hole) {
     end_is_a_sign(hole, spot)
   }
 
-  prove not hole.has_line()
   prove not hole.has_crossing(true) and not hole.has_crossing(false)
 }
 
@@ -444,7 +431,6 @@ proof fn sieve_finds_every_sign(hole: Hole) {
       & ~(Half { base, shape, is_over: false }.grouping() | grouping_beside(base, shape))
   ) == hole.is_wanted()
 
-  sieve_returns(base, shape)
   (under, beside) = (Half { base, shape, is_over: false }.grouping(), grouping_beside(base, shape))
   sets_at(anchor, under, beside)
   sets_at(anchor, liftable(base, shape), under | beside)
@@ -458,6 +444,9 @@ proof fn sieve_finds_every_sign(hole: Hole) {
 proof fn sieve_is_sieved(base: Board, shape: Shape) {
   spec anchors = liftable(base, shape)
     & ~(Half { base, shape, is_over: false }.grouping() | grouping_beside(base, shape))
+
+  require shape.is_listed()
+
   claim is_sieved(base, shape, anchors)
 
   prove every anchor: Spot {

@@ -68,7 +68,6 @@ proof fn four_levels_touch(hole: Hole, gems: Cells, column: Column, under: Int, 
   }
 
   prove hole.touches_at(column, top, gems) == cut.is_in(gems)
-  prove hole.touches_at(column, top + over - 1, gems) == cut.moved(0, over - 1).is_in(gems)
   prove if cut.moved(0, -1).is_in(gems) {
     bottom >= 1 and hole.touches_at(column, bottom - 1, gems)
   }
@@ -93,7 +92,6 @@ proof fn touching_within(hole: Hole, gems: Cells, column: Column) {
   shape_at(hole, before)
   shape_at(hole, column)
   shape_at(hole, after)
-  prove touching_in(hole.shape, column, gems) == near >> (side * column + hole.shape.bottom(column))
   shifted_at(near, hole.anchor, column, hole.shape.bottom(column))
 }
 
@@ -107,7 +105,6 @@ proof fn touching_by_column(hole: Hole, gems: Cells) {
   claim hole.anchor.is_in(touching(hole.shape, gems))
     == any column in -1..5 { hole.touches_in(column, gems) }
 
-  geometry(hole)
   shape_at(hole, 0)
   touching_returns(hole.shape, gems)
   touching_beside(hole, gems, -1, 0)
