@@ -41,6 +41,11 @@ pub inline fn Board.cells_with(self, code: u64) -> Cells {
 }
 
 pub fn Board.gem_at(self, column: Column, level: Level) -> Gem? {
+  claim every gem: Gem {
+    (result == gem) == (@code_at(Spot { column, level }) == gem.code)
+  }
+
+  proof cell_has_its_color(self, column, level)
   Gem.all.first_where(gem => @cells_of(gem) & columns.cell(column, level) != 0)
 }
 

@@ -44,6 +44,20 @@ proof fn cells_have_code(board: Board, code: Code, among: Cells, spot: Spot) {
     == (spot.is_in(among) and board.code_at(spot) == code) by bits
 }
 
+proof fn cell_has_code(board: Board, code: Code, column: Column, level: Level) {
+  claim (board.cells_with(u64(code)) & columns.cell(column, level) != 0)
+    == (board.code_at(Spot { column, level }) == code) by bits
+}
+
+proof fn cell_has_its_color(board: Board, column: Column, level: Level) {
+  claim every gem: Gem {
+    (board.cells_of(gem) & columns.cell(column, level) != 0)
+      == (board.code_at(Spot { column, level }) == gem.code)
+  } by {
+    cell_has_code(board, gem.code, column, level)
+  }
+}
+
 proof fn purple_is_found(board: Board, cells: Cells) {
   spec purple = cells & board.cells_of(:purple)
   claim (purple != 0) == board.has_purple_in(cells)
