@@ -27,3 +27,11 @@ expect_text err 'no such file or folder'
 
 expect_exit 0 "$PROGRAM" --help
 expect_text out usage
+
+# Output that's lost is never a success. Not every system has a device that's always full.
+if [ -c /dev/full ]; then
+  for command in 'solve board' 'compose --clears 3 --seed 1'; do
+    expect_exit 3 sh -c '"$PROGRAM" $1 > /dev/full' sh "$command"
+    expect_text err 'the output is incomplete'
+  done
+fi
