@@ -22,6 +22,6 @@ SPEC.md leaves the game itself open. These are the readings that the program tak
 - When gravity pulls up, a dropped gem comes in from the bottom.
 - A clear flips gravity once, however many purple groups are in it.
 - Among a search's puzzles, the one that's printed has one answer if any does, and then the most drops that set off a shorter cascade.
-- If drops tie in `solve`, the trigger is the leftmost, and the rest are listed as other answers.
+- If drops tie in `solve`, the trigger is the leftmost, and then the first of red, yellow, green, blue and purple. The rest are listed as other answers, in that order.
 - If too few puzzles are found, those that were found are still printed.
 - A long run prints its puzzles in bursts, since their searches run side by side.

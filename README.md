@@ -81,6 +81,8 @@ The exit code is 1 if too few puzzles were found or no drop clears anything, 2 f
 | composer.stet, openings.stet | Searches run side by side, and the choice of a puzzle from what each finds |
 | puzzle.stet | Plays every legal drop. Nothing else can make a puzzle |
 | drawing.stet, report.stet, main.stet | Text and the command line |
+| rules.stet, hole_rules.stet | The game and the opening of a hole, one cell at a time, for the claims to use |
+| proofs/ | The steps that prove those claims. They aren't compiled, and you needn't read them to know what's proved |
 
 These are the times and peak memory on four cores, with the output going to a file.
 
@@ -95,19 +97,36 @@ These are the times and peak memory on four cores, with the output going to a fi
 A beam of a million takes 1.3 s and 90 MB for 12 clears.
 
 ## How sure it is
-**Proved,** in terms of the program's own functions for finding groups and playing a drop:
-- A puzzle's board has no group and no floating gem.
+The proofs rest on src/rules.stet, which words the game one cell at a time and calls none of the code that plays it.
+
+**Proved** of the game, on every board:
+- The gems that are found to be in groups are just those that are joined to three more of their color.
+- A drop is refused just when its column is full. Otherwise it adds its gem on top of that column, and changes nothing else.
+- A clear reverses gravity just when a purple gem vanishes. Every other gem stays in its column, in the same order on the screen, and none is left floating.
+- A cascade always ends, when no group is left, and its counts of clears and flips are right.
+
+**Proved** of every puzzle:
+- Nothing on its board clears or falls before the drop.
 - Its trigger is legal, and gives exactly the number of clears and flips that the puzzle holds.
 - It counts as having one answer exactly when every other legal drop sets off fewer clears.
+- Its other answers are just the other drops that set off as many clears or more, each with its true number. One "Also an answer" line is made for each.
+- Its frames are the drop, each clear in turn, and the puzzle's finish. They mark just the gem that was dropped or those that vanish, and each board follows from the one before.
+- The trigger that `solve` picks has the longest cascade, and is the leftmost that does. On a board at rest, it finds none just when no drop clears anything.
 
-**Proved** of the bit tricks, for every input:
-- Bit extraction moves each gem down its column by the number of gaps below it, and adds nothing.
-- Turning a board over mirrors each column, and the test for floating gems misses none.
+Those stop at the puzzle and its frames. Turning them into text is only tested.
 
-**Checked on every call:** a composed puzzle has the clears, flips and finish that were asked for. Each board that a search keeps is played forward, to see that just its new group vanishes and that the rest falls back into place. A miss would stop the program before that puzzle is printed.
+**Proved** of the search:
+- A composer never gives the same starting board twice. Asked for one answer, it gives no puzzle with several.
+- The masks in columns.stet have just the cells that they should. Bit extraction moves each gem down its column by the number of gaps below it, and bit deposit undoes that.
+- On a board with no floating gem, the sieve finds just the holes that fit, rest on something and leave no group, for each of the 19 shapes that are listed. For a hole that fits, the tests of which cells it cuts and which gems it touches are exact.
+- On a board at rest, trying two drops at a time counts just the drops that clear something.
+
+Those stop at each function. Putting them together into a search is only tested. The proofs are about calls that return: only playing a cascade is proved never to stop the program.
+
+**Checked on every call:** a composed puzzle has the clears, flips and finish that were asked for, and that check is proved to be exact. Each board that a search keeps is played forward, to see that just its new group vanishes and that the rest falls back into place. A miss would stop the program before that puzzle is printed.
 
 **Only tested:**
-- Finding groups, and putting drops, flips and falls together into a cascade. These are compared with a cell-by-cell model of the game in src/plain.tests, which also replays composed puzzles of every length.
-- That the search's shortcuts lose no candidate, and that the best puzzle is the one picked. They're compared with a search that plays every candidate forward, in src/plain_search.tests, and test/seeds.sh pins what some full-size runs print.
-- That the printed text and frames match the puzzle, and that boards are read correctly.
-- That searches succeed, that no board is printed twice in a run, and that a seed gives the same puzzles on any number of cores.
+- That the printed text is true, with its captions and its counts of other drops. src/plain_reader.tests reads it as a player would, and replays it in a second, cell-by-cell version of the game, in src/plain.tests.
+- That options and boards are read correctly, that a composed board has only the five colors, and the exit codes.
+- That the 19 shapes are all that there are, that the search's other shortcuts (costs, forecasts, the queue and the beam) lose no candidate, and that the best puzzle is the one picked. They're compared with a search that plays every candidate forward, in src/plain_search.tests, and test/seeds.sh pins what some full-size runs print.
+- That searches succeed, and that a seed gives the same puzzles on any number of cores.
