@@ -224,7 +224,6 @@ proof fn broken_four_leaves_none(hole: Hole) {
   unmoved_at(hole, b)
   unmoved_at(hole, c)
   unmoved_at(hole, d)
-  prove not hole.lifts(a) and not hole.lifts(b) and not hole.lifts(c) and not hole.lifts(d)
   all_four_are_in_a_group(hole.base, a, b, c, d)
   four_leave_no_fifth(group, a, b, c, d)
 }

@@ -369,7 +369,6 @@ proof fn sign_is_found(hole: Hole, spot: Spot) {
   (column, next) = (spot.column - hole.anchor.column, spot.moved(1, 0))
   prove hole.spot(column, spot.level) == spot
   if starts_line(hole.opened(), spot) {
-    lines_at(hole.opened(), spot)
     end_is_a_sign(hole, spot)
     prove hole.has_line_in(column)
       or hole.has_end_at(Spot { column: spot.column, level: spot.level })

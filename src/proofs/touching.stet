@@ -67,7 +67,6 @@ proof fn four_levels_touch(hole: Hole, gems: Cells, column: Column, under: Int, 
     unfold hole.touches_at(column, level, gems)
   }
 
-  prove hole.touches_at(column, top, gems) == cut.is_in(gems)
   prove if cut.moved(0, -1).is_in(gems) {
     bottom >= 1 and hole.touches_at(column, bottom - 1, gems)
   }
@@ -109,7 +108,7 @@ proof fn touching_by_column(hole: Hole, gems: Cells) {
   touching_returns(hole.shape, gems)
   touching_beside(hole, gems, -1, 0)
   touching_beside(hole, gems, hole.width(), hole.width() - 1)
-  touching_within(hole, gems, 0)
+  touching_within(hole, gems, 0)  // Every shape has a first column.
   if hole.spans(1) { touching_within(hole, gems, 1) }
   if hole.spans(2) { touching_within(hole, gems, 2) }
   if hole.spans(3) { touching_within(hole, gems, 3) }
