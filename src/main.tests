@@ -53,6 +53,15 @@ test "the seed that's reported repeats the run" with scenarios {
   })
 }
 
+test "a run whose reader goes away has still given its seed" with scenarios {
+  with_tool(() => {
+    process = start_command("compose -c 3 -n 2 --beam 5")
+    process.close_output()
+    expect process.wait_for_exit(1m) == 141
+    expect process.stderr().contains("--seed ")
+  })
+}
+
 // There aren't a thousand ways to lay out three gems.
 test "compose prints what it found, and says so when that's too few" with scenarios {
   with_tool(() => {
