@@ -58,7 +58,7 @@ R R G B R R G R     R R G B R R G R     . . . . . . . .     R R G B R R * R
 | `--finish BOARD` | the board that's left at the end | empty |
 | `-n`, `--count N` | how many puzzles to print | 1 |
 | `--unique` | print only puzzles with one answer. Otherwise those are just preferred | |
-| `-s`, `--seed N` | repeat a run. Each run gives its seed on standard error | random |
+| `-s`, `--seed N` | repeat a run. A run that picks its own seed gives it on standard error, before any puzzle | random |
 | `--beam N` | how many boards a search keeps after undoing each clear | 2000 |
 | `--tries N` | how many searches to run for a puzzle before giving up | 20 |
 

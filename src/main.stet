@@ -84,6 +84,13 @@ fn read_goal(options: Compose) -> Goal {
   goal
 }
 
+// The seed is given at once, since a run that's cut short never gets to its summary.
+fn pick_seed() -> u64 {
+  seed = u64(Random.below(1_000_000_000))
+  io.print_error("Composing with --seed {seed}.")
+  seed
+}
+
 fn compose(options: Compose, ink: Ink) {
   request = Request {
     goal: read_goal(options),
@@ -92,7 +99,7 @@ fn compose(options: Compose, ink: Ink) {
     tries: options.tries,
   }
 
-  seed = options.seed else u64(Random.below(1_000_000_000))
+  seed = options.seed else pick_seed()
   var composer = Composer.new(request, seed), printed = 0
   while printed < options.count and composer.next_puzzle(options.count - printed) is some(puzzle) {
     if printed > 0 { print("\n") }

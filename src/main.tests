@@ -49,7 +49,9 @@ test "the seed that's reported repeats the run" with scenarios {
   with_tool(() => {
     first = run_command("compose -c 3 --beam 5")
     seed = first.stderr.words().last() else panic("there's a summary")
-    expect run_command("compose -c 3 --beam 5 --seed {seed.trim_suffix(".")}") == first
+    again = run_command("compose -c 3 --beam 5 --seed {seed.trim_suffix(".")}")
+    expect first
+      == CommandResult { ..again, stderr: "Composing with --seed {seed}\n{again.stderr}" }
   })
 }
 
