@@ -137,6 +137,15 @@ test "solve says what's wrong with a board" with scenarios {
   })
 }
 
+test "a board that never ends is refused" with scenarios {
+  command = each("solve -", "compose --finish -")
+  with_tool(() => {
+    process = start_command(command)
+    process.type_text("y\n".repeat(100_000))  // Its input stays open.
+    expect process.wait_for_exit(1m) == 2 and process.stdout() == ""
+  })
+}
+
 test "a damaged board is solved or refused" (position: u8, new_byte: u8?) with scenarios {
   var input = copy three
   index = Int(position) % input.size
