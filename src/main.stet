@@ -10,6 +10,11 @@ import ./puzzle { Puzzle }
 import ./report
 import ./search { BeamWidth, Clears, Flips, Goal }
 
+// No input can fill the memory: there's one way to read it, and that stops within a megabyte.
+claim before io.Reader.read_all(_, max_bytes) { max_bytes <= 1_000_000 }
+claim never uses files except [io.reader_or_stdin, io.Reader.read_all]
+claim never uses Stdin except [io.reader_or_stdin, io.Reader.read_all]
+
 // Composes chain reactions for a falling-gem puzzle.
 data Options {
   color: When = :auto,  // when to draw gems in color
