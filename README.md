@@ -64,7 +64,7 @@ R R G B R R G R     R R G B R R G R     . . . . . . . .     R R G B R R * R
 
 `solve` tries every drop on a board, such as one that you've edited, and shows the longest cascade. Both commands take `--color auto`, `always` or `off`.
 
-A BOARD is a file, or `-` for standard input, with eight rows of eight cells: `R`, `Y`, `G`, `B`, `P` or `.`. You can paste one that was printed. Gravity pulls down, unless there's a line of `=` above the rows. Nothing on it may be about to clear or fall.
+A BOARD is a file, or `-` for standard input, with eight rows of eight cells: `R`, `Y`, `G`, `B`, `P` or `.`. You can paste one that was printed. Gravity pulls down, unless there's a line of `=` above the rows. Nothing on it may be about to clear or fall, and its text can be at most 64 KiB.
 
 The exit code is 1 if too few puzzles were found or no drop clears anything, 2 for a bad option or board, and 3 if output was lost.
 

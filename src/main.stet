@@ -53,8 +53,14 @@ Compose is cli.Cli {
 // The ways that a run can fail. Each one holds the message for the user.
 type Failure = not_found(Text) | bad_input(Text) | write_failed(Text)
 
+// A printed board has 176 bytes, so this leaves room for any spacing.
+const max_board_bytes = 64 * 1024
+
 fn read_board(file: cli.FileOrDash) -> Board {
-  bytes = io.reader_or_stdin(file.path()).read_all() catch e { fail Failure.bad_input("{e}") }
+  bytes = io.reader_or_stdin(file.path()).read_all(max_board_bytes) catch e {
+    fail Failure.bad_input("{e}")
+  }
+
   board = drawing.read(bytes.utf8_lossy()) catch e { fail Failure.bad_input("{e}") }
   if board.groups() != 0 {
     fail Failure.bad_input("the board has a group that would clear")

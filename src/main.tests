@@ -146,6 +146,15 @@ test "a board that never ends is refused" with scenarios {
   })
 }
 
+test "a board can have 64 KiB, and no more" with scenarios {
+  padded = three.utf8_lossy().pad_end(65_536)
+  with_tool(() => {
+    expect run_command("solve -", input: padded) == run_command("solve three")
+    expect run_command("solve -", input: "{padded} ")
+      == refusal(2, "\"standard input\": it's too large")
+  })
+}
+
 test "a damaged board is solved or refused" (position: u8, new_byte: u8?) with scenarios {
   var input = copy three
   index = Int(position) % input.size
