@@ -103,6 +103,24 @@ fn pick_seed() -> u64 {
 }
 
 fn compose(options: Compose, ink: Ink) {
+  // No puzzle is shown that isn't what the command line asked for.
+  claim before report.describe(_, shown, _) {
+    shown.cascade.clears == options.clears
+      and (if options.flips is some(flips) { shown.cascade.flips == flips })
+      and (if options.unique { shown.has_one_answer() })
+  }
+
+  claim before report.describe(_, shown, _) {
+    left = shown.cascade.finish
+    if options.finish is none {
+      left.is_empty()
+    } else {
+      any read_board(_) returned finish {
+        left == finish or (left.is_empty() and finish.is_empty())
+      }
+    }
+  }
+
   request = Request {
     goal: read_goal(options),
     needs_one_answer: options.unique,
