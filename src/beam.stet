@@ -151,8 +151,8 @@ fn scattering_stride(size: Int) -> Int {
 // Returns how many of the children are in the beam, and the last of them if it's full. Returns none
 // if too few are under the lowest limit, since the next ones may have been dropped.
 fn find_cut(litters: [Litter], round: Round, beam_width: Int) -> (Int, Node?)? {
-  limit = try litters.map(litter => litter.limit).min()
-  bands = try litters.map(litter => litter.counts.size).max()
+  limit = litters.map(litter => litter.limit).min() else panic("a beam has a shard")
+  bands = litters.map(litter => litter.counts.size).max() else panic("a beam has a shard")
   var cheaper = 0
   for band in 0..min(bands, band_of(limit)) {
     count = litters.sum(litter => litter.counts.get(band) else 0)

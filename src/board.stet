@@ -41,12 +41,15 @@ pub inline fn Board.cells_with(self, code: u64) -> Cells {
 }
 
 pub fn Board.gem_at(self, column: Column, level: Level) -> Gem? {
+  claim (result is none) == (@code_at(Spot { column, level }) == 0)
   claim every gem: Gem {
     (result == gem) == (@code_at(Spot { column, level }) == gem.code)
   }
 
   proof cell_has_its_color(self, column, level)
-  Gem.all.first_where(gem => @cells_of(gem) & columns.cell(column, level) != 0)
+  cell = columns.cell(column, level)
+  if @occupied() & cell == 0 { return none }
+  some(Gem.all.first_where(gem => @cells_of(gem) & cell != 0) else panic("every gem has a color"))
 }
 
 // Puts a gem in each of the cells, which have to be empty.

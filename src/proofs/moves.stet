@@ -50,6 +50,9 @@ proof fn cell_has_code(board: Board, code: Code, column: Column, level: Level) {
 }
 
 proof fn cell_has_its_color(board: Board, column: Column, level: Level) {
+  claim (board.occupied() & columns.cell(column, level) == 0)
+    == (board.code_at(Spot { column, level }) == 0) by bits
+
   claim every gem: Gem {
     (board.cells_of(gem) & columns.cell(column, level) != 0)
       == (board.code_at(Spot { column, level }) == gem.code)
