@@ -123,6 +123,20 @@ test "color adds escapes, and changes nothing else" with scenarios {
   })
 }
 
+test "a terminal gets color, unless it's turned off" with scenarios {
+  (command, color) = each(
+    ("solve three", "always"),
+    ("solve three --color off", "off"),
+    ("NO_COLOR=1 solve three", "off"),
+    ("TERM=dumb solve three", "off"),
+  )
+
+  with_tool(() => {
+    expect run_command(command, has_terminal: true).stdout.lines()
+      == run_command("solve three --color {color}").stdout.lines()
+  })
+}
+
 test "solve says what's wrong with a board" with scenarios {
   with_tool(() => {
     expect run_command("solve x") == refusal(2, "\"x\": no such file or folder")
@@ -162,6 +176,11 @@ test "a damaged board is solved or refused" (position: u8, new_byte: u8?) with s
   with_tool(() => {
     result = run_command("solve -", input: input)
     expect result.exit_code <= 2 and result.stdout.is_empty() == (result.exit_code != 0)
+    if result.exit_code == 0 {
+      plain_reader.expect_true(result.stdout)
+      shown = result.stdout.lines()[3..11].join("")
+      expect shown.bytes.filter(it => it != ' ') == input.filter(it => not it.is_space())
+    }
   })
 }
 
