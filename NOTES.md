@@ -6,7 +6,11 @@ SPEC.md leaves the game itself open. These are the readings that the program tak
 - **How large are the board and a group?** The board is 8 by 8, and a group is four or more gems of one color that touch side to side. So the longest possible cascade has 16 clears.
 - **What is a legal drop?** One gem of any of the five colors, in any column that isn't full. The player chooses both.
 - **What is an answer?** A legal drop that sets off at least the stated number of clears. A drop that sets off more counts against "one answer" too.
-- **Is every candidate played forward?** A candidate is a place for a group, in one color, that leaves no other group. All are found with bit masks, and counted in "Checked N candidates". Those that touch their own color, or cost too much to be kept, are dropped without being played. Every one that's kept is played forward, with bit extraction and flood masks.
+- **Is every candidate played forward?** A candidate is a place for a group, in one color, that leaves no other group. All are found with bit masks, and counted in "Checked N candidates". Those that touch their own color, or cost too much to be kept, are dropped without being played. Every one that's kept is played forward, with bit extraction and flood masks, which is under 1% of them in a default run. Playing them all would give the same puzzles, more slowly.
+- **May the last clear be a flip, if it empties the board?** No, since nothing would fall. So `--clears 3 --flips 3` is refused, though the game allows it.
+- **Are mirrored or recolored boards different puzzles?** Yes. A run only leaves out exact repeats, so the 200 puzzles of `--clears 1` are 50 layouts in four colors.
+- **Should I be told when no such puzzle exists?** I'm only told that none was found, and that a larger `--beam` or `--tries` may help. That's so even if the search has tried everything, as with `--clears 1 --count 201`.
+- **Should `--beam` have an upper limit?** It has none. Each board takes about 80 bytes, so a beam of hundreds of millions can use up the memory.
 
 ## Rules that must always hold
 1. Nothing on a starting board clears or falls before my move.

@@ -66,7 +66,7 @@ R R G B R R G R     R R G B R R G R     . . . . . . . .     R R G B R R * R
 
 A BOARD is a file, or `-` for standard input, with eight rows of eight cells: `R`, `Y`, `G`, `B`, `P` or `.`. You can paste one that was printed. Gravity pulls down, unless there's a line of `=` above the rows. Nothing on it may be about to clear or fall, and its text can be at most 64 KiB.
 
-The exit code is 1 if too few puzzles were found or no drop clears anything, 2 for a bad option or board, and 3 if output was lost.
+The exit code is 1 if too few puzzles were found or no drop clears anything, 2 for a bad option or board, and 3 if output was lost. If the reader goes away, as with `| head`, it ends quietly with 141.
 
 ## How it works
 | In src/ | What it has |
@@ -94,14 +94,14 @@ These are the times and peak memory on four cores, with the output going to a fi
 | `-c 10 -n 100 --finish boards/finish.txt` | 0.19 s | 0.46 s | 5 MB |
 | `-c 14 -f 7 --beam 200000` | 0.23 s | 0.60 s | 14 MB |
 
-A beam of a million takes 1.3 s and 90 MB for 12 clears.
+A beam of a million takes 1.3 s and 90 MB for 12 clears. Both grow in step with `--beam`, which has no upper limit.
 
 ## How sure it is
 The proofs rest on src/rules.stet, which words the game one cell at a time and calls none of the code that plays it.
 
 **Proved** of the game, on every board:
 - The gems that are found to be in groups are just those that are joined to three more of their color.
-- A drop is refused just when its column is full. Otherwise it adds its gem on top of that column, and changes nothing else.
+- A drop is refused just when its column's last cell is taken. Otherwise it adds its gem on top of that column, and changes nothing else.
 - A clear reverses gravity just when a purple gem vanishes. Every other gem stays in its column, in the same order on the screen, and none is left floating.
 - A cascade always ends, when no group is left, and its counts of clears and flips are right.
 
@@ -116,17 +116,22 @@ The proofs rest on src/rules.stet, which words the game one cell at a time and c
 Those stop at the puzzle and its frames. Turning them into text is only tested.
 
 **Proved** of the search:
-- A composer never gives the same starting board twice. Asked for one answer, it gives no puzzle with several.
+- A composer never gives the same starting board twice.
 - The masks in columns.stet have just the cells that they should. Bit extraction moves each gem down its column by the number of gaps below it, and bit deposit undoes that.
 - On a board with no floating gem, the sieve finds just the holes that fit, rest on something and leave no group, for each of the 19 shapes that are listed. For a hole that fits, the tests of which cells it cuts and which gems it touches are exact.
 - On a board at rest, trying two drops at a time counts just the drops that clear something.
 
 Those stop at each function. Putting them together into a search is only tested. The proofs are about calls that return: only playing a cascade is proved never to stop the program.
 
-**Checked on every call:** a composed puzzle has the clears, flips and finish that were asked for, and that check is proved to be exact. Each board that a search keeps is played forward, to see that just its new group vanishes and that the rest falls back into place. A miss would stop the program before that puzzle is printed.
+**Checked on every call:**
+- A composed puzzle has the clears, flips and finish that the options ask for, where an empty finish may be either way up. With `--unique`, one that has several answers is passed over. It's proved that `compose` shows no puzzle that would fail these checks, but not that it finds any.
+- Each board that a search keeps is played forward, to see that just its new group vanishes and that the rest falls back into place.
+- Every gem that's drawn has one of the five colors.
+
+Apart from `--unique`, a miss would stop the program before that puzzle is printed.
 
 **Only tested:**
 - That the printed text is true, with its captions and its counts of other drops. src/plain_reader.tests reads it as a player would, and replays it in a second, cell-by-cell version of the game, in src/plain.tests.
-- That options and boards are read correctly, that a composed board has only the five colors, and the exit codes.
+- That options and boards are read correctly, that a run that's cut short has given its seed, and the exit codes. Of reading, it's only proved that each read has a size limit.
 - That the 19 shapes are all that there are, that the search's other shortcuts (costs, forecasts, the queue and the beam) lose no candidate, and that the best puzzle is the one picked. They're compared with a search that plays every candidate forward, in src/plain_search.tests, and test/seeds.sh pins what some full-size runs print.
 - That searches succeed, and that a seed gives the same puzzles on any number of cores.
