@@ -63,8 +63,6 @@ proof fn four_levels_touch(hole: Hole, gems: Cells, column: Column, under: Int, 
     hole.touches_at(column, level, gems)
       == ((bottom - under <= level < bottom and hole.spot(column, level).is_in(gems))
         or (top <= level < top + over and cut.moved(0, level - top).is_in(gems)))
-  } by {
-    unfold hole.touches_at(column, level, gems)
   }
 
   prove if cut.moved(0, -1).is_in(gems) {
