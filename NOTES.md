@@ -1,16 +1,7 @@
 # Notes
 
 ## Open questions
-SPEC.md leaves the game itself open. These are the readings that the program takes.
-- **Which clears reverse gravity?** Those in which a purple group vanishes.
-- **How large are the board and a group?** The board is 8 by 8, and a group is four or more gems of one color that touch side to side. So the longest possible cascade has 16 clears.
-- **What is a legal drop?** One gem of any of the five colors, in any column that isn't full. The player chooses both.
-- **What is an answer?** A legal drop that sets off at least the stated number of clears. A drop that sets off more counts against "one answer" too.
-- **Is every candidate played forward?** A candidate is a place for a group, in one color, that leaves no other group. All are found with bit masks, and counted in "Checked N candidates". Those that touch their own color, or cost too much to be kept, are dropped without being played. Every one that's kept is played forward, with bit extraction and flood masks, which is under 1% of them in a default run. Playing them all would give the same puzzles, more slowly.
-- **May the last clear be a flip, if it empties the board?** No, since nothing would fall. So `--clears 3 --flips 3` is refused, though the game allows it.
-- **Are mirrored or recolored boards different puzzles?** Yes. A run only leaves out exact repeats, so the 200 puzzles of `--clears 1` are 50 layouts in four colors.
-- **Should I be told when no such puzzle exists?** I'm only told that none was found, and that a larger `--beam` or `--tries` may help. That's so even if the search has tried everything, as with `--clears 1 --count 201`.
-- **Should `--beam` have an upper limit?** It has none. Each board takes about 80 bytes, so a beam of hundreds of millions can use up the memory.
+None.
 
 ## Rules that must always hold
 1. Nothing on a starting board clears or falls before my move.
@@ -19,9 +10,24 @@ SPEC.md leaves the game itself open. These are the readings that the program tak
 4. The frames show what really happens: only groups vanish, and falling never loses, adds or reorders a gem.
 5. A composed puzzle is the one that I asked for, or I'm told that none was found.
 6. The same seed and options give me the same puzzles, on any number of cores.
+7. In a scripted puzzle, each clear is exactly its step: those groups, in those colors and sizes, and nothing else.
+8. Every promise that's made for a composed puzzle holds for a scripted one too.
+9. Without `--script`, a seed gives me the same puzzles as it did before there were scripts, as quickly.
 
 ## Other rules
-- Every clear in a composed puzzle is one group of exactly four gems. `solve` handles larger groups, and several at once.
+The owner has settled these nine readings of SPEC.md.
+- A clear reverses gravity if a purple group vanishes in it.
+- The board is 8 by 8, and a group is four or more gems of one color that touch side to side. So the longest possible cascade has 16 clears.
+- A legal drop is one gem of any of the five colors, in any column that isn't full. The player chooses both.
+- An answer is a legal drop that sets off at least the stated number of clears, whether or not it follows a script.
+- A candidate is a place for a group, in one color, that leaves no other group. They're found with bit masks, and counted in "Checked N candidates". Those that touch their own color, or cost too much to be kept, are dropped without being played. Every one that's kept is played forward.
+- The last clear may not be a flip if it empties the board. So `--clears 3 --flips 3` is refused, though the game allows it.
+- Mirrored and recolored boards are different puzzles. A run only leaves out exact repeats.
+- I'm never told that no such puzzle exists, only that none was found, and that a larger `--beam` or `--tries` may help.
+- `--beam` has no upper limit, so a huge one can use up the memory.
+
+The program also keeps to these.
+- Without a script, every clear in a composed puzzle is one group of exactly four gems. `solve` handles larger groups, and several at once.
 - With an empty finish, a puzzle starts with gravity pulling down, and its last clear is never a flip. With any other finish, it starts whichever way its flips lead back to.
 - When gravity pulls up, a dropped gem comes in from the bottom.
 - A clear flips gravity once, however many purple groups are in it.
@@ -29,3 +35,8 @@ SPEC.md leaves the game itself open. These are the readings that the program tak
 - If drops tie in `solve`, the trigger is the leftmost, and then the first of red, yellow, green, blue and purple. The rest are listed as other answers, in that order.
 - If too few puzzles are found, those that were found are still printed.
 - A long run prints its puzzles in bursts, since their searches run side by side.
+- With a script, a candidate is a place and a color for each of a step's groups. A search counts only those that it looks at, which is a sample if there are many.
+- A script that passes the refusals is searched for, even if no puzzle can follow it, as with `--script R8` and an empty finish. That ends with exit code 1.
+- An `X` may take the color of another group in its step, so `R+X` can be two red groups that don't touch.
+- A scripted clear's caption names each color once and gives no sizes, so `R+R` and `R8` are both "red".
+- If a script has several faults, I'm told of one. Its spelling and its first step are checked before the finish is read.
