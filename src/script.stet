@@ -1,0 +1,65 @@
+// A script lists a cascade's clears in the order that they happen, as in "R,P5,Y+X".
+import ./board { Gem }
+
+pub const smallest_group = 4
+pub const largest_group = 8
+pub const most_groups = 3
+
+pub type GroupSize = Int where smallest_group <= it <= largest_group
+
+// A group that a step asks for. With no gem, any color will do.
+pub data Wanted { gem: Gem?, size: GroupSize }
+
+// The groups that vanish together in one clear, in any order.
+pub data Step { groups: List<Wanted> } where 1 <= groups.size <= most_groups
+
+pub data Script { steps: List<Step> } where steps.size >= 1
+
+// Steps are numbered from 1.
+pub type ReadError =
+  | empty
+  | bad_group(step: Int)
+  | too_many_groups(step: Int)
+  | several_groups_first
+
+ReadError is Shown {
+  fn text(self) -> Text {
+    match self {
+      :empty => "the script is empty"
+      :bad_group(step) =>
+        "step {step}: a group is one of R Y G B P and X, and may end in one digit from 4 to 8"
+      :too_many_groups(step) => "step {step}: a step has at most three groups"
+      :several_groups_first => "step 1: the dropped gem can complete only one group"
+    }
+  }
+}
+
+pub fn read(text: Str) -> Script {
+  if text.is_empty() { fail ReadError.empty }
+
+  var steps = List<Step>()
+  for written in text.split(',') { steps.push(read_step(written, steps.size + 1)) }
+  if steps[0].groups.size > 1 { fail ReadError.several_groups_first }
+  Script { steps }
+}
+
+fn read_step(text: Str, number: Int) -> Step {
+  var groups = List<Wanted>()
+  for written in text.split('+') {
+    groups.push(read_group(written) else fail ReadError.bad_group(number))
+  }
+
+  if groups.size > most_groups { fail ReadError.too_many_groups(number) }
+  Step { groups }
+}
+
+fn read_group(symbols: [u8]) -> Wanted? {
+  size = match symbols {
+    [_] => smallest_group
+    [_, digit] => try GroupSize.of(try digit.to_digit(10))
+    else => return none
+  }
+
+  if symbols[0] == 'X' { return Wanted { gem: none, size } }
+  Wanted { gem: try Gem.all.first_where(gem => gem.letter == Char(symbols[0])), size }
+}
