@@ -41,7 +41,7 @@ pub fn Grid.fall(edit self) {
   }
 }
 
-fn Grid.group_size(self, start: Int) -> Int {
+fn Grid.joined_to(self, start: Int) -> List<Int> {
   var group: List<Int> = [start], done = 0
   while done < group.size {
     (row, column) = (group[done] / 8, group[done] % 8)
@@ -54,11 +54,42 @@ fn Grid.group_size(self, start: Int) -> Int {
     done += 1
   }
 
-  group.size
+  group
 }
 
 pub fn Grid.vanishing(self) -> List<Int> {
-  List.filled_by(64, at => at).filter(at => @gems[at] is not none and @group_size(at) >= 4)
+  List.filled_by(64, at => at).filter(at => @gems[at] is not none and @joined_to(at).size >= 4)
+}
+
+// Names each group as a script would, as in "R5".
+pub fn Grid.group_names(self) -> List<Text> {
+  @vanishing().filter_map(at => {
+    group = @joined_to(at)
+    if group.min() != at { return none }
+    "{(try @gems[at]).name[..1].upper_ascii()}{group.size}"
+  })
+}
+
+// Returns whether the groups are just those of a script's step, such as "R5+X".
+pub fn Grid.shows(self, step: Str) -> Bool {
+  var left = @group_names()
+  for written in step.split('+').list().sorted_by(it => it.starts_with("X")) {
+    name = if written.size == 1 { "{written}4" } else { "{written}" }
+    at = left.find_where(it => it.ends_with(name.trim_prefix("X"))) else return false
+    _ = left.remove(at)
+  }
+
+  left.is_empty()
+}
+
+// Returns whether the cascade that's about to begin is just a script's.
+pub fn Grid.follows(self, script: Str) -> Bool {
+  var grid = copy self
+  for step in script.split(',') {
+    if not (grid.shows(step) and grid.clear()) { return false }
+  }
+
+  grid.is_at_rest()
 }
 
 // Plays one clear. Returns false if there's no group.

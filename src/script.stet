@@ -1,5 +1,7 @@
 // A script lists a cascade's clears in the order that they happen, as in "R,P5,Y+X".
-import ./board { Gem }
+import ./board { Board, Gem }
+import ./groups { Group }
+import ./puzzle { Puzzle }
 
 pub const smallest_group = 4
 pub const largest_group = 8
@@ -14,6 +16,32 @@ pub data Wanted { gem: Gem?, size: GroupSize }
 pub data Step { groups: List<Wanted> } where 1 <= groups.size <= most_groups
 
 pub data Script { steps: List<Step> } where steps.size >= 1
+
+// Returns whether each of a puzzle's clears is exactly its step.
+pub fn Script.is_followed_by(self, puzzle: Puzzle) -> Bool {
+  var board = puzzle.start.dropped(puzzle.trigger) else panic("a puzzle's trigger is legal")
+  for step in @steps {
+    if not step.matches(groups.list(board)) { return false }
+    board = board.cleared(board.groups())
+  }
+
+  puzzle.cascade.clears == @steps.size
+}
+
+// The ways to pair off a step's groups with a board's.
+const pairings = [[0, 1, 2], [0, 2, 1], [1, 0, 2], [1, 2, 0], [2, 0, 1], [2, 1, 0]]
+
+fn Step.matches(self, found: [Group]) -> Bool {
+  found.size == @groups.size and pairings.any(partner => {
+    every at in 0..found.size {
+      partner[at] < found.size and @groups[at].allows(found[partner[at]])
+    }
+  })
+}
+
+fn Wanted.allows(self, group: Group) -> Bool {
+  (@gem is none or @gem == group.gem) and @size == group.cells.count_ones()
+}
 
 // Steps are numbered from 1.
 pub type ReadError =

@@ -1,3 +1,5 @@
+import ./plain { Grid }
+
 test "a script is read as its steps, and a group has four gems unless it says" {
   expect read("B8,R+X5+P4,Y6+G7").steps.map(step => step.groups.map(it => (it.gem, it.size)))
     == [[(:blue, 8)], [(:red, 4), (none, 5), (:purple, 4)], [(:yellow, 6), (:green, 7)]]
@@ -23,4 +25,36 @@ test "a script with one character changed is refused, or is read as it's written
     spelled = steps.map(step => step.groups.map(it => "{it.gem?.letter else 'X'}{it.size}"))
     expect spelled.map(groups => groups.join("+")).join(",") == text
   }
+}
+
+// Returns whether a board shows a step, and checks that the plain version agrees.
+fn is_shown(rows: Str, step: Str) -> Bool {
+  board = plain.board_of(rows)
+  is_match = read("X,{step}").steps[1].matches(groups.list(board))
+  expect is_match == Grid.of(board).shows(step)
+  is_match
+}
+
+test "a step's groups match in any order, and each X is chosen separately" {
+  rows = "RRRRR... GGGGRRRR"
+  for step in ["R+G+R5", "R5+R+G", "X+R+X5", "X+G+R5", "X+X5+X"] {
+    expect is_shown("R....... RRRR.... GGGGRRRR", step) and not is_shown(rows, step)
+  }
+}
+
+test "a step allows no other group, color or size" {
+  step = each("R+G", "R5", "R+G+R", "R+R+X5", "R+G5+R", "X+X+G5", "X+X+X", "R+Y+R5", "X8+R5")
+  expect not is_shown("R....... RRRR.... GGGGRRRR", step)
+}
+
+test "R8 is one group, and R+R is two" {
+  expect is_shown("RRRR.... RRRR....", "R8") and not is_shown("RRRR.... RRRR....", "R+R")
+  expect is_shown("RR.RR... RR.RR...", "R+R") and not is_shown("RR.RR... RR.RR...", "R8")
+}
+
+test "a puzzle follows a script only if it has all of its clears, in order" {
+  puzzle = Puzzle.longest(plain.board_of(".GP..... .RGY.... .RGP...B YRGPP.BB"))
+    else panic("it's a puzzle")
+  expect read(each("R,G,P", "X,X,X")).is_followed_by(puzzle)
+  expect not read(each("R,G", "R,G,P,X", "G,R,P", "R,G,P5")).is_followed_by(puzzle)
 }
