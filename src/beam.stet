@@ -142,7 +142,7 @@ fn deal(nodes: [Node], take pages: List<Page>) -> List<Page> {
 }
 
 // Returns a step of about the golden ratio of a ring, which comes to each place in it once.
-fn scattering_stride(size: Int) -> Int {
+pub fn scattering_stride(size: Int) -> Int {
   var stride = size * 618_034 / 1_000_000
   while stride.gcd(size) != 1 { stride += 1 }
   stride

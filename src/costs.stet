@@ -13,7 +13,7 @@ pub const no_limit = 1024 * step_cost
 
 pub inline fn skyline_cost(board: Board) -> u64 { skyline_steps(board.occupied()) << step_bits }
 
-inline fn skyline_steps(occupied: Cells) -> u64 {
+pub inline fn skyline_steps(occupied: Cells) -> u64 {
   u64(((occupied ^ (occupied >> side)) <<% side).count_ones())
 }
 

@@ -1,0 +1,34 @@
+import ./plain
+
+fn step_of(text: Str) -> Step { script.read("X,{text}").steps[1] }
+
+test "a sample has every layout that fits, or says that it may not" (seed: u32, most: u16) {
+  (step, occupied) = (step_of("R+Y5"), plain.resting_grid(seed).board().occupied())
+  var expected = Set<(Int, Int, u64)>(), rng = random.new(seed)
+  for first, four in footprints.of_size(4) {
+    for second, five in footprints.of_size(5) {
+      heights = columns.heights(occupied) + four.lifts + five.lifts
+      if heights.le_bytes().all(it => it <= 8) { expected.add((first, second, heights)) }
+    }
+  }
+
+  taken = sample(step, occupied, most, edit rng)
+  var found = Set<(Int, Int, u64)>()
+  for layout in taken.layouts {
+    expect columns.is_packed(layout.occupied)
+    expect found.add((layout.choices[0], layout.choices[1], columns.heights(layout.occupied)))
+  }
+
+  expect expected.has_all(found) and taken.tried <= most
+  expect if taken.is_complete { found == expected } else { taken.tried == most }
+}
+
+test "groups that are far apart cost more than their skyline" {
+  var rng = random.new(1)
+  step = step_of("R+Y")
+  all = sample(step, 0, 10_000, edit rng).layouts
+
+  // Two columns of four, at opposite edges or one on the other.
+  (occupied, steps) = each((u64(0x0f00_0000_0000_000f), 8 + 7 * 4), (u64(0xff), 8))
+  expect all.first_where(it => it.occupied == occupied)?.cost(step) == steps * step_cost
+}
