@@ -60,7 +60,21 @@ fn search_with(goal: Goal, beam_width: BeamWidth, noise: Noise, plan: Plan) -> F
   Found { boards: kept.into_nodes().map(node => last_round.board_of(node)), candidates }
 }
 
-// Returns the group's gems that are last in their columns. Any of them could be the player's.
+// Returns the group's gems that are last in their columns.
 pub inline fn droppable(board: Board, group: Cells) -> Cells {
   group & ~((board.occupied() & ~floor) >> 1)
+}
+
+// Returns the gems of a board's only group that could be the player's. Without one of them, there
+// mustn't be a group yet, which is always so if it has four gems.
+pub inline fn triggers(board: Board, group: Cells) -> Cells {
+  last_gems = droppable(board, group)
+  if group.count_ones() == group_size { return last_gems }
+
+  var found: Cells = 0
+  columns.each_cell(last_gems, cell => {
+    if board.without(cell).groups() == 0 { found |= cell }
+  })
+
+  found
 }
