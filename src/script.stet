@@ -1,7 +1,8 @@
 // A script lists a cascade's clears in the order that they happen, as in "R,P5,Y+X".
-import ./board { Board, Gem }
+import ./board { Board, Gem, flip_gem }
 import ./groups { Group }
 import ./puzzle { Puzzle }
+import ./search
 
 pub const smallest_group = 4
 pub const largest_group = 8
@@ -16,6 +17,24 @@ pub data Wanted { gem: Gem?, size: GroupSize }
 pub data Step { groups: List<Wanted> } where 1 <= groups.size <= most_groups
 
 pub data Script { steps: List<Step> } where steps.size >= 1
+
+pub fn Step.must_flip(self) -> Bool { @groups.any(wanted => wanted.gem == flip_gem) }
+
+fn Step.may_flip(self) -> Bool { @must_flip() or @groups.any(wanted => wanted.gem is none) }
+
+// Returns the fewest and the most flips that the first `count` steps can have.
+pub fn Script.flip_range(self, count: Int, finish: Board) -> (Int, Int) {
+  allowed = if count == @steps.size and not search.may_flip_into(finish) {
+    count - 1
+  } else {
+    count
+  }
+
+  (
+    @steps[..count].count(step => step.must_flip()),
+    @steps[..allowed].count(step => step.may_flip()),
+  )
+}
 
 // Returns whether each of a puzzle's clears is exactly its step.
 pub fn Script.is_followed_by(self, puzzle: Puzzle) -> Bool {
