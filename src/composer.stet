@@ -4,12 +4,15 @@ import random
 import ./board { Board }
 import ./openings
 import ./puzzle { Puzzle }
+import ./script { Script }
+import ./script_search
 import ./search { BeamWidth, Company, Goal }
 
 pub type Tries = Int where it >= 1
 
 pub data Request {
   goal: Goal,
+  script: Script? = none,  // It has a step for each of the goal's clears.
   needs_one_answer: Bool,
   beam_width: BeamWidth,
   tries: Tries,  // The most searches to run for each puzzle.
@@ -47,6 +50,10 @@ pub fn Composer.next_puzzle(edit self, wanted: Int = 1) -> Puzzle? {
   for _ in 0..@request.tries {
     best = @next_search(wanted) else continue
     if not meets(best, @request.goal) { panic("the undone clears didn't play forward") }
+    if @request.script is some(script) and not script.is_followed_by(best) {
+      panic("the clears aren't the script's")
+    }
+
     if @request.needs_one_answer and not best.has_one_answer() { continue }
     @used_starts.add(best.start)
     return best
@@ -93,7 +100,12 @@ fn Composer.run_ahead(edit self, wanted: Int) {
 }
 
 fn attempt(request: Request, salt: u64, used_starts: Set<Board>, company: Company) -> Attempt {
-  found = search.search(request.goal, request.beam_width, salt, company)
+  found = if request.script is some(script) {
+    script_search.find(script, request.goal, request.beam_width, salt)
+  } else {
+    search.search(request.goal, request.beam_width, salt, company)
+  }
+
   best = openings.best_puzzle(found.boards, request.goal, used_starts)
   Attempt { salt, candidates: found.candidates, best }
 }

@@ -1,3 +1,4 @@
+import random
 import ./plain { Grid }
 import ./plain_search
 import ./search { Clears }
@@ -91,4 +92,51 @@ test "searches that run side by side give the same puzzles, and never share a bo
   }
 
   expect (puzzles, composer.candidates) == plain_search.compose(request, seed, 20)
+}
+
+fn random_script(edit rng: random.Rng) -> Text {
+  steps = List.filled_by(rng.between(1, 5), at => {
+    List.filled_by(if at == 0 { 1 } else { max(rng.between(-1, 3), 1) }, _ => {
+      "{Char("RYGBPXX"[rng.below(7)])}{max(rng.between(1, 8), 4)}"
+    })
+  })
+
+  steps.map(groups => groups.join("+")).join(",")
+}
+
+test "a scripted puzzle is true in the plain version, and follows its script" (
+  seed: u32,
+  has_finish: Bool,
+  flips: Few?,
+  is_unique: Bool,
+) {
+  var rng = random.new(seed), starts = Set<Board>()
+  text = random_script(edit rng)
+  finish = if has_finish { plain.resting_grid(seed).board() } else { Board {} }
+  goal = Goal { clears: text.count(",") + 1, flips: flips.map(n => n - 1), finish }
+  request = Request {
+    ..small_request(goal),
+    script: script.read(text),
+    needs_one_answer: is_unique,
+  }
+
+  var composer = Composer.new(request, seed)
+  while starts.size < 2 and composer.next_puzzle(2) is some(puzzle) {
+    expect_true(puzzle, goal)
+    expect puzzle.start.dropped(puzzle.trigger) is some(landed) and Grid.of(landed).follows(text)
+    expect puzzle.start.gravity == :down or finish.gem_count() > 0
+    expect puzzle.has_one_answer() or not is_unique
+    expect starts.add(puzzle.start)
+  }
+}
+
+test "a script of plain groups gives the puzzles that no script does, when all are asked for" {
+  request = Request { ..small_request(Goal { clears: 1 }), beam_width: 200 }
+  starts = [none, some(script.read("X"))].map(written => {
+    var composer = Composer.new(Request { ..request, script: written }, 1), found = Set<Board>()
+    while composer.next_puzzle() is some(puzzle) { found.add(puzzle.start) }
+    found
+  })
+
+  expect starts[0] == starts[1] and starts[0].size == 200
 }

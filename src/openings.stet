@@ -22,8 +22,7 @@ pub fn best_puzzle(boards: [Board], goal: Goal, used_starts: Set<Board>) -> Puzz
 
     (start, trigger) = take_back(boards[opening.board], opening.bit, goal)
     if used_starts.has(start) { continue }
-    puzzle =
-      Puzzle.of(start, trigger) else panic("a board with one group rests without one of its gems")
+    puzzle = Puzzle.of(start, trigger) else panic("a board rests without its trigger")
     merit = (puzzle.has_one_answer(), puzzle.decoy_count(), order)
     if merit > best_merit { (best, best_merit) = (puzzle, merit) }
   }
@@ -38,7 +37,7 @@ data Opening { board: Size, bit: u8, live_drops: i32 = 0 }
 fn liveliest_first(boards: [Board]) -> List<Opening> {
   var openings = List<Opening>()
   for index, board in boards {
-    columns.each_cell(search.droppable(board, board.groups()), cell => {
+    columns.each_cell(search.triggers(board, board.groups()), cell => {
       openings.push(Opening { board: index, bit: u8(cell.trailing_zeros()) })
     })
   }
