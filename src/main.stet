@@ -4,10 +4,12 @@ import io
 import system
 import terminal
 import ./board { Board }
+import ./columns { side }
 import ./composer { Composer, Request, Tries }
 import ./drawing { Ink }
 import ./puzzle { Puzzle }
 import ./report
+import ./script { Script }
 import ./search { BeamWidth, Clears, Flips, Goal }
 
 // No input can fill the memory: there's one way to read it, and that stops within a megabyte.
@@ -28,7 +30,8 @@ type Command =
   | solve(board: cli.FileOrDash)  // try every drop on a board, and show the longest cascade
 
 data Compose {
-  clears: Clears = 12,      // how many clears the trigger sets off
+  script: Text?,            // the groups of each clear, in order, as in R,P5,Y+X
+  clears: Clears?,          // how many clears the trigger sets off (12 by default, or the script's)
   flips: Flips?,            // how many of those reverse gravity (any number by default)
   finish: cli.FileOrDash?,  // the board that's left at the end (an empty one by default)
   count: Count = 1,         // how many puzzles to print
@@ -43,6 +46,7 @@ type Count = Int where it >= 1
 Options is cli.Cli { color as "--color", command as "COMMAND" }
 
 Compose is cli.Cli {
+  script as "--script STEPS",
   clears as "-c --clears N",
   flips as "-f --flips N",
   finish as "--finish BOARD",
@@ -79,9 +83,14 @@ fn print(text: Str) {
   }
 }
 
-fn read_goal(options: Compose) -> Goal {
-  finish = if options.finish is some(file) { read_board(file) } else { Board {} }
-  goal = Goal { clears: options.clears, flips: options.flips, finish }
+fn read_script(text: Str) -> Script {
+  script.read(text) catch e { fail Failure.bad_input("--script: {e}") }
+}
+
+const usual_clears = 12
+
+fn unscripted_goal(options: Compose, finish: Board) -> Goal {
+  goal = Goal { clears: options.clears else usual_clears, flips: options.flips, finish }
   if goal.clears > goal.most_clears() {
     fail Failure.bad_input(
       "the finish leaves room for {goal.most_clears().with_noun("clear", "clears")}"
@@ -95,6 +104,41 @@ fn read_goal(options: Compose) -> Goal {
   goal
 }
 
+fn scripted_goal(options: Compose, written: Script, finish: Board) -> Goal {
+  clears = written.steps.size
+  gems = written.gem_count() + finish.gem_count()
+  if gems > side * side {
+    fail Failure.bad_input(
+      "the script and the finish have {gems} gems, and a board holds {side * side}"
+    )
+  }
+
+  if written.steps[clears - 1].must_flip() and not search.may_flip_into(finish) {
+    fail Failure.bad_input(
+      "--script: step {clears}: the last step can't have P when the finish is empty"
+    )
+  }
+
+  if options.clears is some(given) and given != clears {
+    fail Failure.bad_input(
+      "--clears is {given}, but the script has {clears.with_noun("step", "steps")}"
+    )
+  }
+
+  if options.flips is some(flips) {
+    (fewest, most) = written.flip_range(clears, finish)
+    if flips < fewest {
+      fail Failure.bad_input("--flips must be at least {fewest} with this script")
+    }
+
+    if flips > most {
+      fail Failure.bad_input("--flips can be at most {most} with this script")
+    }
+  }
+
+  Goal { clears, flips: options.flips, finish }
+}
+
 // The seed is given at once, since a run that's cut short never gets to its summary.
 fn pick_seed() -> u64 {
   seed = u64(Random.below(1_000_000_000))
@@ -105,7 +149,8 @@ fn pick_seed() -> u64 {
 fn compose(options: Compose, ink: Ink) {
   // No puzzle is shown that isn't what the command line asked for.
   claim before report.describe(_, shown, _) {
-    shown.cascade.clears == options.clears
+    (if options.clears is some(clears) { shown.cascade.clears == clears })
+      and (if options.clears is none and options.script is none { shown.cascade.clears == 12 })
       and (if options.flips is some(flips) { shown.cascade.flips == flips })
       and (if options.unique { shown.has_one_answer() })
   }
@@ -121,8 +166,14 @@ fn compose(options: Compose, ink: Ink) {
     }
   }
 
+  written = if options.script is some(text) { some(read_script(text)) } else { none }
+  finish = if options.finish is some(file) { read_board(file) } else { Board {} }
   request = Request {
-    goal: read_goal(options),
+    goal: match written {
+      some(it) => scripted_goal(options, it, finish)
+      none => unscripted_goal(options, finish)
+    },
+    script: written,
     needs_one_answer: options.unique,
     beam_width: options.beam,
     tries: options.tries,

@@ -191,3 +191,66 @@ test "a reader that goes away ends the tool with 141" with scenarios {
     expect process.wait_for_exit(1m) == 141
   })
 }
+
+// Each finish leaves room for just one puzzle, so what's printed is exact.
+const scripted = embed "../test/scripted/"
+
+fn scripted_file(name: Str) -> Text {
+  (scripted.first_where(it => it.0 == name) else panic("it's embedded")).1.utf8_lossy()
+}
+
+test "a script finds the only puzzle that there is" with scenarios {
+  (name, options, exit_code) = each(
+    ("six", "B6", 0),
+    ("flip", "Y,P5 --clears 2", 0),
+    ("double", "X,R+G --flips 1", 0),
+    ("too_few", "B6 --count 2", 1),
+  )
+
+  with_tool(() => {
+    finish = scripted_file("{name}.txt")
+    result = run_command("compose --script {options} --finish - --seed 1", input: finish)
+    expect result.exit_code == exit_code and result.stdout == scripted_file("{name}.out")
+    expect result.stderr.contains("found 1 of 2 puzzles") == (exit_code == 1)
+  })
+}
+
+test "all that's printed of a scripted puzzle is true, and follows the script" with scenarios {
+  (text, flips) = each(("X,P,X,X", 1), ("X,P+P,R,X", 1), ("R5,X,G+G,B8", 1), ("X6,Y,X+R,X", 2))
+  with_tool(() => {
+    result = run_command("compose --script {text} -f {flips} -n 3 --unique --beam 100 -s 1")
+    reports = result.stdout.split_text("Puzzle ").list()
+    expect result.exit_code == 0 and reports.size == 4
+    for printed in reports[1..] {
+      plain_reader.expect_true(printed, script: text)
+      expect printed.contains(": 4 clears, {flips} flip") and printed.contains(", one answer\n")
+    }
+  })
+}
+
+test "a script that's badly formed or can't be met is refused" with scenarios {
+  bad_group = "a group is one of R Y G B P and X, and may end in one digit from 4 to 8"
+  (options, message) = each(
+    ("''", "--script: the script is empty"),
+    ("R,Y9,G", "--script: step 2: {bad_group}"),
+    ("R,Y,", "--script: step 3: {bad_group}"),
+    ("R,X+X+X+X", "--script: step 2: a step has at most three groups"),
+    ("R+Y,G,B", "--script: step 1: the dropped gem can complete only one group"),
+    ("R5,Y8,G8,B8,R8,Y8,G8,B8,R", "the script and the finish have 65 gems, and a board holds 64"),
+    ("R{",X".repeat(16)}", "the script and the finish have 68 gems, and a board holds 64"),
+    (
+      "R,Y6,G8,B8,R8,Y8,G8 --finish three",
+      "the script and the finish have 66 gems, and a board holds 64",
+    ),
+    ("P", "--script: step 1: the last step can't have P when the finish is empty"),
+    ("R,Y,G+P", "--script: step 3: the last step can't have P when the finish is empty"),
+    ("R,Y,G --clears 12", "--clears is 12, but the script has 3 steps"),
+    ("X,P+P,R,X --flips 0", "--flips must be at least 1 with this script"),
+    ("X,P+P,R,X --flips 3", "--flips can be at most 2 with this script"),
+    ("X,P+X,R,X --flips 4 --finish three", "--flips can be at most 3 with this script"),
+  )
+
+  with_tool(() => {
+    expect run_command("compose --script {options}") == refusal(2, message)
+  })
+}

@@ -10,7 +10,7 @@ const open_line = "---------------"
 const frame_spacing = 20
 
 // Reads the board and the trigger, and checks all else that's printed after the puzzle's title.
-pub fn expect_true(report: Str) {
+pub fn expect_true(report: Str, script: Str? = none) {
   sections = report.trim_end().split_text("\n\n").list()
   start = read_grid(sections[1].lines())
   expect start.is_at_rest()
@@ -19,6 +19,11 @@ pub fn expect_true(report: Str) {
     else panic("there's no trigger")
   outcome = start.play(trigger) else panic("the trigger isn't legal")
   expect outcome.clears > 0
+  if script is some(steps) {
+    var landed = copy start
+    landed.gems[start.landing(trigger.column) else panic("the trigger isn't legal")] = trigger.gem
+    expect landed.follows(steps)
+  }
 
   var tried = 0, decoys = 0, answers = ""
   for drop in plain.all_drops().filter(it => it != trigger) {

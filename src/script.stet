@@ -18,6 +18,8 @@ pub data Step { groups: List<Wanted> } where 1 <= groups.size <= most_groups
 
 pub data Script { steps: List<Step> } where steps.size >= 1
 
+pub fn Script.gem_count(self) -> Int { @steps.sum(step => step.groups.sum(wanted => wanted.size)) }
+
 pub fn Step.must_flip(self) -> Bool { @groups.any(wanted => wanted.gem == flip_gem) }
 
 fn Step.may_flip(self) -> Bool { @must_flip() or @groups.any(wanted => wanted.gem is none) }
