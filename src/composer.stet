@@ -38,6 +38,10 @@ pub fn Composer.new(request: Request, seed: u64) -> Composer {
 pub fn Composer.next_puzzle(edit self, wanted: Int = 1) -> Puzzle? {
   claim if result is some(puzzle) { is_as_asked(puzzle, (old @request).goal) }
   claim if result is some(puzzle) and (old @request).needs_one_answer { puzzle.has_one_answer() }
+  claim if result is some(puzzle) and (old @request).script is some(script) {
+    script.describes(puzzle)
+  }
+
   claim @request == old @request
 
   // No board is given out twice.

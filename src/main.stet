@@ -166,6 +166,12 @@ fn compose(options: Compose, ink: Ink) {
     }
   }
 
+  claim before report.describe(_, shown, _) {
+    if options.script is some(given) {
+      any script.read(text) returned steps { text == given and steps.describes(shown) }
+    }
+  }
+
   written = if options.script is some(text) { some(read_script(text)) } else { none }
   finish = if options.finish is some(file) { read_board(file) } else { Board {} }
   request = Request {

@@ -38,10 +38,39 @@ pub fn Script.flip_range(self, count: Int, finish: Board) -> (Int, Int) {
   )
 }
 
-// Returns whether each of a puzzle's clears is exactly its step.
+// Says that each of a puzzle's clears is exactly its step.
+pub spec fn Script.describes(self, puzzle: Puzzle) -> Bool {
+  puzzle.cascade.clears == @steps.size
+    and puzzle.start.dropped(puzzle.trigger) is some(landed)
+    and every at in 0..@steps.size { @steps[at].describes(landed.after(at)) }
+}
+
+spec fn Step.describes(self, board: Board) -> Bool {
+  opaque
+  any found: List<Group> { groups.are_all_on(board, found) and @pairs_off(found) }
+}
+
+// Says that each of the step's groups has a partner of its own, and that none is left over.
+spec fn Step.pairs_off(self, found: [Group]) -> Bool {
+  found.size == @groups.size and any partner: [Int; 3] {
+    every at in 0..found.size {
+      0 <= partner[at] < found.size
+        and (every earlier in 0..at { partner[earlier] != partner[at] })
+        and found[partner[at]].cells.count_ones() == @groups[at].size
+        and (if @groups[at].gem is some(gem) { found[partner[at]].gem == gem })
+    }
+  }
+}
+
 pub fn Script.is_followed_by(self, puzzle: Puzzle) -> Bool {
+  claim if result { @describes(puzzle) }
+
   var board = puzzle.start.dropped(puzzle.trigger) else panic("a puzzle's trigger is legal")
-  for step in @steps {
+  spec landed = board
+  for done, step in @steps {
+    invariant board == landed.after(done)
+    invariant every at in 0..done { @steps[at].describes(landed.after(at)) }
+
     if not step.matches(groups.list(board)) { return false }
     board = board.cleared(board.groups())
   }
@@ -53,6 +82,8 @@ pub fn Script.is_followed_by(self, puzzle: Puzzle) -> Bool {
 const pairings = [[0, 1, 2], [0, 2, 1], [1, 0, 2], [1, 2, 0], [2, 0, 1], [2, 1, 0]]
 
 fn Step.matches(self, found: [Group]) -> Bool {
+  claim if result { @pairs_off(found) }
+
   found.size == @groups.size and pairings.any(partner => {
     every at in 0..found.size {
       partner[at] < found.size and @groups[at].allows(found[partner[at]])
