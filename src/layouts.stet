@@ -17,33 +17,41 @@ pub fn Layout.footprint(self, step: Step, group: Int) -> read Footprint {
   footprints.of_size(step.groups[group].size)[@choices[group]]
 }
 
-// The layouts that fit, of those that were tried.
-pub data Sample { layouts: List<Layout>, tried: Int, is_complete: Bool }
+// Goes through a step's layouts in a scattered order, and comes to each one once.
+pub type Sampler {
+  heights: u64,
+  options: List<List<Size>>,  // Each group's footprints that would fit by themselves.
+  count: Int,
+  number: Int,  // A layout's number has a digit for each group.
+  pub readonly tried: Int = 0,
+}
 
-// Tries up to `most` layouts on a board that has gems in some cells, and none of them twice.
-pub fn sample(step: Step, occupied: Cells, most: Int, edit rng: random.Rng) -> Sample {
+// This is for a board that has gems in some cells.
+pub fn Sampler.new(step: Step, occupied: Cells, edit rng: random.Rng) -> Sampler {
   heights = columns.heights(occupied)
   options = step.groups.map(wanted => fitting(footprints.of_size(wanted.size), heights))
   var count = 1
   for choices in options { count *= choices.size }
-  if count == 0 { return Sample { layouts: [], tried: 0, is_complete: true } }
+  Sampler { heights, options, count, number: if count == 0 { 0 } else { rng.below(count) } }
+}
 
-  // A layout's number has a digit for each group.
-  (tried, stride) = (min(count, most), beam.scattering_stride(count))
-  var layouts = List<Layout>(), number = rng.below(count)
-  for _ in 0..tried {
-    number = (number + stride) % count
-    var choices: [Size; most_groups] = [0; most_groups], raised = heights, digits = number
+pub fn Sampler.is_done(self) -> Bool { @tried == @count }
+
+// Tries up to `most` more layouts, and visits those that fit.
+pub inline fn Sampler.draw(edit self, step: Step, most: Int, visit: fn(Layout)) {
+  stride = beam.scattering_stride(@count)
+  for _ in 0..min(most, @count - @tried) {
+    @tried += 1
+    @number = (@number + stride) % @count
+    var choices: [Size; most_groups] = [0; most_groups], raised = @heights, digits = @number
     for group, wanted in step.groups {
-      choices[group] = options[group][digits % options[group].size]
+      choices[group] = @options[group][digits % @options[group].size]
       raised += footprints.of_size(wanted.size)[choices[group]].lifts
-      digits /= options[group].size
+      digits /= @options[group].size
     }
 
-    if fits(raised) { layouts.push(Layout { choices, occupied: stacked(raised) }) }
+    if fits(raised) { visit(Layout { choices, occupied: stacked(raised) }) }
   }
-
-  Sample { layouts, tried, is_complete: tried == count }
 }
 
 fn fitting(all: [Footprint], heights: u64) -> List<Size> {

@@ -16,6 +16,9 @@ const layouts_per_board = 64
 const places_per_board = 1024
 const places_per_layout = 32
 
+// Layouts are sorted this many at a time, so that a large quota's don't fill the memory.
+const batch_size = 1 << 16
+
 // Noise of up to this much keeps the boards varied.
 const most_noise = 16 * step_cost
 
@@ -40,7 +43,7 @@ pub data Rewound {
   found: Map<Board, Int> = Map(),  // Each board's cost.
   is_complete: Bool,               // There are no other such boards.
   candidates: Int = 0,
-  work: Int,  // How many layouts and places were tried.
+  work: Int = 0,  // How many layouts and places were tried.
 }
 
 // Finds up to `quota` different boards in which just this clear happens, and leaves `later`.
@@ -49,40 +52,26 @@ pub fn Clear.rewind(self, later: Board, quota: Int, edit rng: random.Rng) -> Rew
 
   // Flipping a board that has no floating gems undoes a flip.
   base = if @reverses { later.flipped() } else { later }
-  sample = layouts.sample(@step, base.occupied(), quota.saturating_mul(layouts_per_board), edit rng)
+  var sampler = layouts.Sampler.new(@step, base.occupied(), edit rng)
+  var filler = Filler { base, quota, rewound: Rewound { is_complete: true } }
+  most_layouts = quota.saturating_mul(layouts_per_board)
+  while not sampler.is_done() and sampler.tried < most_layouts and not filler.is_spent() {
+    var priced = List<(Int, Layout)>()
+    tried = sampler.tried
+    sampler.draw(@step, min(most_layouts - tried, batch_size), layout => {
+      // A group in the columns that aren't lifted would still be whole.
+      lifted = columns.at_or_below(layout.occupied & ~base.occupied())
+      if base.without(lifted).groups() == 0 {
+        priced.push((layout.cost(@step) + rng.below(most_noise), layout))
+      }
+    })
 
-  var priced = List<(Int, Layout)>()
-  for layout in sample.layouts {
-    // A group in the columns that aren't lifted would still be whole.
-    lifted = columns.at_or_below(layout.occupied & ~base.occupied())
-    if base.without(lifted).groups() != 0 { continue }
-    priced.push((layout.cost(@step) + rng.below(most_noise), layout))
+    priced.sort_by_int(((cost, _)) => cost)
+    filler.rewound.work += sampler.tried - tried
+    filler.fill(self, priced, edit rng)
   }
 
-  priced.sort_by_int(((cost, _)) => cost)
-
-  var filler = Filler {
-    base,
-    rewound: Rewound { is_complete: sample.is_complete, work: sample.tried },
-  }
-
-  for (cost, layout) in priced {
-    (count, work) = (filler.rewound.found.size, filler.rewound.work)
-    if count == quota or work / places_per_board >= quota {
-      return Rewound { ..filler.rewound, is_complete: false }
-    }
-
-    // A layout's boards are alike, so each gets only its share of the quota.
-    filler.turn = Turn {
-      cost,
-      end: count + min(quota.ceil_div(priced.size), quota - count),
-      work_limit: work.saturating_add(quota.saturating_mul(places_per_layout)),
-    }
-
-    filler.list_places(@step, layout, edit rng)
-    filler.place(self, 0, 0, edit rng)
-  }
-
+  if not sampler.is_done() { filler.rewound.is_complete = false }
   filler.rewound
 }
 
@@ -91,10 +80,35 @@ data Turn { cost: Int = 0, end: Int = 0, work_limit: Int = 0 }
 
 type Filler {
   base: Board,
+  quota: Int,
   rewound: Rewound,
   turn: Turn = Turn {},
   places: List<List<Cells>> = List.filled(most_groups, List<Cells>()),  // Where each group may go.
   placed: [Cells; most_groups] = [0; most_groups],
+}
+
+fn Filler.is_spent(self) -> Bool {
+  @rewound.found.size == @quota or @rewound.work / places_per_board >= @quota
+}
+
+// A layout's boards are alike, so each gets only its share of the quota.
+fn Filler.fill(edit self, clear: Clear, priced: [(Int, Layout)], edit rng: random.Rng) {
+  for (cost, layout) in priced {
+    if @is_spent() {
+      @rewound.is_complete = false
+      return
+    }
+
+    count = @rewound.found.size
+    @turn = Turn {
+      cost,
+      end: count + min(@quota.ceil_div(priced.size), @quota - count),
+      work_limit: @rewound.work.saturating_add(@quota.saturating_mul(places_per_layout)),
+    }
+
+    @list_places(clear.step, layout, edit rng)
+    @place(clear, 0, 0, edit rng)
+  }
 }
 
 fn Filler.list_places(edit self, step: Step, layout: Layout, edit rng: random.Rng) {
