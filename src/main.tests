@@ -254,3 +254,22 @@ test "a script that's badly formed or can't be met is refused" with scenarios {
     expect run_command("compose --script {options}") == refusal(2, message)
   })
 }
+
+test "a showpiece is found at full size, and follows its script" with scenarios {
+  set_time_limit(120s)
+
+  text = each("R,Y,G,P,B5,R+Y,P6,G,B8", "G6,P,B5,R+Y+G", "R,Y,G,P,B,R5,Y+G,P,B,R6,Y,G8")
+  with_tool(() => {
+    result = run_command("compose --script {text} --seed 1")
+    expect result.exit_code == 0
+    plain_reader.expect_true(result.stdout, script: text)
+  })
+}
+
+// Seven gems by themselves can't all be in pieces of three or fewer, and be joined by one more.
+test "a script that no puzzle follows is searched for, and not found" with scenarios {
+  with_tool(() => {
+    result = run_command("compose --script R8 --tries 1 --seed 1")
+    expect result.exit_code == 1 and result.stdout == "" and result.stderr.contains("found 0 of 1")
+  })
+}
