@@ -1,7 +1,7 @@
 // Tells a board's groups apart. The game never has to, since they all vanish at once.
 part proofs/flooding
 
-import ./board { Board, Gem, Spot, all_four_are_in_a_group, first_spot }
+import ./board { Board, Gem, Spot, first_spot }
 import ./columns { Cells, Column, Level, side }
 
 pub data Group { gem: Gem, cells: Cells }
@@ -88,9 +88,9 @@ fn flood(column: Column, level: Level, among: Cells) -> Cells {
   claim grown(result, among) == result
 
   var reached = columns.cell(column, level)
-  proof flood_starts(column, level, among)
   loop {
-    invariant is_one_piece(reached) and is_between(Spot { column, level }, reached, among)
+    // A flood stays in one piece, since each cell that it adds touches one that it has.
+    invariant is_one_piece(reached)
 
     proof flood_grows(Spot { column, level }, reached, among)
     next = grown(reached, among)

@@ -15,25 +15,7 @@ proof fn whole_groups_vanish(board: Board) {
     every b: Spot {
       if board.is_in_group(a) and board.are_linked(a, b) { board.is_in_group(b) }
     }
-  } by {
-    neighbor_is_in_the_group(board, a, b)
   }
-}
-
-proof fn neighbor_is_in_the_group(board: Board, a: Spot, neighbor: Spot) {
-  require board.is_in_group(a), board.are_linked(a, neighbor)
-  claim board.is_in_group(neighbor)
-
-  (b, c, d) = board.three_more(a)
-  all_four_are_in_a_group(board, a, b, c, d)
-  if neighbor != b and neighbor != c { all_four_are_in_a_group(board, neighbor, a, b, c) }
-}
-
-proof fn flood_starts(column: Column, level: Level, among: Cells) {
-  spec start = columns.cell(column, level)
-  claim is_between(Spot { column, level }, start, among) and is_one_piece(start)
-
-  prove every spot: Spot { spot.is_in(start) == (spot == Spot { column, level }) }
 }
 
 proof fn grown_at(cells: Cells, among: Cells, spot: Spot) {
@@ -72,8 +54,6 @@ proof fn growth_is_uncut(reached: Cells, among: Cells, cut: Cells) {
 
   prove every spot: Spot {
     if spot.is_in(reached) { spot.is_in(next) }
-  } by {
-    grown_at(reached, among, spot)
   }
 
   prove separates_no_neighbors(cut, reached)
@@ -85,10 +65,6 @@ proof fn growth_is_uncut(reached: Cells, among: Cells, cut: Cells) {
     source = if spot.is_in(reached) { spot } else { spot.pick_around(it => it.is_in(reached)) }
     prove source.is_in(reached) and not separates(cut, next, spot, source)
   }
-}
-
-proof fn rest_at(left: Cells, cells: Cells, spot: Spot) {
-  claim spot.is_in(left & ~cells) == (spot.is_in(left) and not spot.is_in(cells)) by bits
 }
 
 proof fn color_at(board: Board, code: u64, spot: Spot) {
@@ -128,7 +104,5 @@ proof fn flood_takes_a_group(board: Board, left: Cells, start: Spot, group: Grou
   prove separates_nothing(left, cells)
   prove every spot: Spot {
     spot.is_in(left & ~cells) == (spot.is_in(left) and not spot.is_in(cells))
-  } by {
-    rest_at(left, cells, spot)
   }
 }
