@@ -53,7 +53,8 @@ R R G B R R G R     R R G B R R G R     . . . . . . . .     R R G B R R * R
 
 | Option of `compose` | What it sets | Default |
 |-|-|-|
-| `-c`, `--clears N` | the number of clears, from 1 to 16, which fills the board | 12 |
+| `--script STEPS` | the groups of each clear, as under [Scripts](#scripts) | one group of four, in any color |
+| `-c`, `--clears N` | the number of clears, from 1 to 16, which fills the board | 12, or the script's |
 | `-f`, `--flips N` | how many of those are flips. Much more than half is seldom found | any |
 | `--finish BOARD` | the board that's left at the end | empty |
 | `-n`, `--count N` | how many puzzles to print | 1 |
@@ -66,7 +67,50 @@ R R G B R R G R     R R G B R R G R     . . . . . . . .     R R G B R R * R
 
 A BOARD is a file, or `-` for standard input, with eight rows of eight cells: `R`, `Y`, `G`, `B`, `P` or `.`. You can paste one that was printed. Gravity pulls down, unless there's a line of `=` above the rows. Nothing on it may be about to clear or fall, and its text can be at most 64 KiB.
 
-The exit code is 1 if too few puzzles were found or no drop clears anything, 2 for a bad option or board, and 3 if output was lost. If the reader goes away, as with `| head`, it ends quietly with 141.
+The exit code is 1 if too few puzzles were found or no drop clears anything, 2 for a bad option, script or board, and 3 if output was lost. If the reader goes away, as with `| head`, it ends quietly with 141.
+
+## Scripts
+A script lists the clears in the order that they happen, with commas between them and no spaces. This one asks for five green gems, then a flip, and then a red and a yellow group together:
+
+    tmp/cascade compose --script G5,P,R+Y --seed 1
+
+```
+drop green          1: green            2: purple, flip     3: RY
+---------------     ---------------     ---------------     ===============
+. . . . . . . .     . . . . . . . .     . . . . . . . .     * * * * * . . .
+. . . . . . . .     . . . . . . . .     . . . . . . . .     . . . * * . . .
+. . . . . . . .     . . . . . . . .     . . . . . . . .     . . . * . . . .
+. . . Y . . . .     . . . Y . . . .     . . . Y . . . .     . . . . . . . .
+. . . R R . . .     . . . R R . . .     . . . R . . . .     . . . . . . . .
+. . . R P . . .     . . . R P . . .     . . . R R . . .     . . . . . . . .
+. . P P G @ . .     . . P P * * . .     . . * * * . . .     . . . . . . . .
+Y Y Y P R G G G     Y Y Y P R * * *     Y Y Y * R . . .     . . . . . . . .
+===============     ===============     ===============     ---------------
+```
+
+- A *step* is one, two or three groups, joined by `+`, in any order. They vanish together as one clear, and nothing else does.
+- A group is `R`, `Y`, `G`, `B` or `P`, or `X` for any color, purple included. Each `X` is chosen separately. One digit from 4 to 8 may follow, for its exact number of gems. With none, it's 4.
+- A group may have any shape. `R8` is one red group, and `R+R` is two that don't touch.
+- The trigger has the first step's color, and a step with any purple group is one flip. `--flips` counts those from `P` and from `X`, so `--script X,P,X,X --flips 1` flips at the second clear only.
+- The other options keep their meaning. Any other drop that sets off as many clears or more is an answer, whether or not it follows the script.
+
+These are refused before any search, with exit code 2:
+- A script that's empty or badly formed, or whose first step has several groups.
+- More than 64 gems in the script and the finish together.
+- `P` in the last step, when the finish is empty. An `X` there is never purple.
+- A `--clears` that isn't the number of steps, or a `--flips` below the number of steps that must flip or above the number that may.
+
+### Which are seldom found
+A showpiece such as `R,Y,G,P,B5,R+Y,P6,G,B8` takes about a tenth of a second. But each clear has to hold apart all the groups of the next, without touching its own color, and that makes some kinds hard:
+
+| Kind | Seldom or never found | Easy |
+|-|-|-|
+| One color several times running, flips included, above all just before an empty finish | `R,R,R,R` | `R,Y,R,Y` |
+| A triple of large groups, or of one color, after a small clear. A flip before it helps | `R,Y8+G8+B8` | `R,P8,Y8+G8+B8` |
+| Large groups that fill the board | `R8,Y8,G8,B8,R8,Y8,G8,B8` | `R8,Y8,G8` |
+| A first group of eight, with few other gems to keep its pieces apart | `R8,Y` | `R8,Y,G` |
+
+Doubles and triples in only two or three colors are hard too, and so is a finish that leaves little room. More `X`s, or a larger `--beam` or `--tries`, may help. Giving up can take ten seconds or more, and doesn't show that there's no such puzzle.
 
 ## How it works
 | In src/ | What it has |
@@ -78,6 +122,9 @@ The exit code is 1 if too few puzzles were found or no drop clears anything, 2 f
 | costs.stet, forecast.stet | Which boards are promising, and a forecast of the beam's highest cost, which rules out most candidates before they're built |
 | round.stet, broods.stet, siblings.stet | Each board's best children, and the order that settles ties |
 | search.stet, beam.stet | The beam search, in shards. If a forecast was too low, it starts again, so that never changes a puzzle |
+| script.stet, groups.stet | Reading a script, and checking a puzzle's groups against it |
+| footprints.stet, layouts.stet | The 3,783 shapes of four to eight gems, and the ways to share out the columns among a step's groups |
+| rewind.stet, script_search.stet | Undoing a step, and the beam search for a script. It tries a sample of each board's candidates, and more while the beam has room |
 | composer.stet, openings.stet | Searches run side by side, and the choice of a puzzle from what each finds |
 | puzzle.stet | Plays every legal drop. Nothing else can make a puzzle |
 | drawing.stet, report.stet, main.stet | Text and the command line |
@@ -94,7 +141,7 @@ These are the times and peak memory on four cores, with the output going to a fi
 | `-c 10 -n 100 --finish boards/finish.txt` | 0.19 s | 0.46 s | 5 MB |
 | `-c 14 -f 7 --beam 200000` | 0.23 s | 0.60 s | 14 MB |
 
-A beam of a million takes 1.3 s and 90 MB for 12 clears. Both grow in step with `--beam`, which has no upper limit.
+A beam of a million takes 1.3 s and 90 MB for 12 clears, or 16 s and 350 MB for the script `R,Y,G,P,B5,R+Y,P6,G,B8`. Both grow in step with `--beam`, which has no upper limit.
 
 ## How sure it is
 The proofs rest on src/rules.stet, which words the game one cell at a time and calls none of the code that plays it.
@@ -125,13 +172,15 @@ Those stop at each function. Putting them together into a search is only tested.
 
 **Checked on every call:**
 - A composed puzzle has the clears, flips and finish that the options ask for, where an empty finish may be either way up. With `--unique`, one that has several answers is passed over. It's proved that `compose` shows no puzzle that would fail these checks, but not that it finds any.
-- Each board that a search keeps is played forward, to see that just its new group vanishes and that the rest falls back into place.
+- Each clear of a scripted puzzle is exactly its step: the gems that vanish make whole groups, which pair off with the step's in color and size. It's proved that `compose` shows no other puzzle for the script as it was read, but not that it finds any.
+- Each board that a search keeps is played forward, to see that just its new gems vanish and that the rest falls back into place.
 - Every gem that's drawn has one of the five colors.
 
 Apart from `--unique`, a miss would stop the program before that puzzle is printed.
 
 **Only tested:**
 - That the printed text is true, with its captions and its counts of other drops. src/plain_reader.tests reads it as a player would, and replays it in a second, cell-by-cell version of the game, in src/plain.tests.
-- That options and boards are read correctly, that a run that's cut short has given its seed, and the exit codes. Of reading, it's only proved that each read has a size limit.
+- That options, scripts and boards are read correctly and refused when they should be, that a run that's cut short has given its seed, and the exit codes. Of reading, it's only proved that each read has a size limit.
 - That the 19 shapes are all that there are, that the search's other shortcuts (costs, forecasts, the queue and the beam) lose no candidate, and that the best puzzle is the one picked. They're compared with a search that plays every candidate forward, in src/plain_search.tests, and test/seeds.sh pins what some full-size runs print.
+- That a script's search can reach every shape and every way for groups to rest on each other. On crowded boards, it's compared with one that tries every place, in src/plain_rewind.tests.
 - That searches succeed, and that a seed gives the same puzzles on any number of cores.
