@@ -1,7 +1,8 @@
 # Notes
 
 ## Open questions
-None.
+- Is it right to refuse most swaps with purple? Only purple flips gravity, so the exchanged board usually plays differently, and the exchanged frames or answers would break rules 2 to 4. Such a swap is made only if the cascade and the other answers stay the same.
+- Should `--swap` also recolor `--script` and `--finish`? Today they describe the puzzle that's printed, by rules 5 and 7, so `--script R,Y --swap RG` is refused, and so is a swap of a color that's in the finish. Allowing those means rewording both rules.
 
 ## Rules that must always hold
 1. Nothing on a starting board clears or falls before my move.
@@ -13,6 +14,8 @@ None.
 7. In a scripted puzzle, each clear is exactly its step: those groups, in those colors and sizes, and nothing else.
 8. Every promise that's made for a composed puzzle holds for a scripted one too.
 9. Without `--script`, a seed gives me the same puzzles as it did before there were scripts, as quickly.
+10. A swapped puzzle starts from the board that I'd get without `--swap`, with just those two colors exchanged.
+11. Without `--swap`, a seed gives me the same puzzles as it did before there were swaps, with or without a script, and as quickly.
 
 ## Other rules
 The owner has settled these nine readings of SPEC.md.
@@ -40,3 +43,5 @@ The program also keeps to these.
 - An `X` may take the color of another group in its step, so `R+X` can be two red groups that don't touch.
 - A scripted clear's caption names each color once and gives no sizes, so `R+R` and `R8` are both "red".
 - If a script has several faults, I'm told of one. Its spelling and its first step are checked before the finish is read.
+- A swap is judged on the puzzles that are found. So only a badly formed pair is refused before the search, and a run that finds none still ends with exit code 1.
+- If a swap can't be made for several reasons, I'm told of one, for the first puzzle that has any.
