@@ -11,6 +11,10 @@ pub table Gem | letter: Char | code: Code {
   purple      | 'P'          | 5
 }
 
+pub fn Gem.from_letter(symbol: u8) -> Gem? {
+  Gem.all.first_where(gem => gem.letter == Char(symbol))
+}
+
 // The number that a board stores for a gem. An empty cell has 0.
 type Code = Int where 1 <= it <= 5
 

@@ -116,9 +116,7 @@ fn read_row(symbols: [u8]) -> Row? {
 
   var gems: Row = [none; side]
   for column, symbol in symbols {
-    if symbol != '.' {
-      gems[column] = try Gem.all.first_where(gem => gem.letter == Char(symbol))
-    }
+    if symbol != '.' { gems[column] = try Gem.from_letter(symbol) }
   }
 
   gems

@@ -141,5 +141,5 @@ fn read_group(symbols: [u8]) -> Wanted? {
   }
 
   if symbols[0] == 'X' { return Wanted { gem: none, size } }
-  Wanted { gem: try Gem.all.first_where(gem => gem.letter == Char(symbols[0])), size }
+  Wanted { gem: try Gem.from_letter(symbols[0]), size }
 }
