@@ -66,7 +66,7 @@ pub fn Composer.next_puzzle(edit self, wanted: Int = 1) -> Puzzle? {
   none
 }
 
-spec fn is_as_asked(puzzle: Puzzle, goal: Goal) -> Bool {
+pub spec fn is_as_asked(puzzle: Puzzle, goal: Goal) -> Bool {
   finish = puzzle.cascade.finish
   puzzle.cascade.clears == goal.clears
     and (if goal.flips is some(flips) { puzzle.cascade.flips == flips })
@@ -115,7 +115,7 @@ fn attempt(request: Request, salt: u64, used_starts: Set<Board>, company: Compan
 }
 
 // An empty finish is the same either way up.
-fn meets(puzzle: Puzzle, goal: Goal) -> Bool {
+pub fn meets(puzzle: Puzzle, goal: Goal) -> Bool {
   claim result == is_as_asked(puzzle, goal) by { board.no_gems_is_empty(puzzle.cascade.finish) }
 
   cascade = puzzle.cascade

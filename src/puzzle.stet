@@ -72,6 +72,11 @@ pub fn Puzzle.longest(start: Board) -> Puzzle? {
   Puzzle.of(start, best.drop)
 }
 
+// Returns the board just as the trigger lands.
+pub fn Puzzle.landed(self) -> Board {
+  @start.dropped(@trigger) else panic("a puzzle's trigger is legal")
+}
+
 // Returns the other drops that set off at least as many clears as the trigger.
 pub fn Puzzle.other_answers(self) -> List<Trial> {
   claim every drop: Drop {

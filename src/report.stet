@@ -54,7 +54,7 @@ fn frames(puzzle: Puzzle) -> List<Frame> {
   claim result[clears + 1].board == puzzle.cascade.finish and result[clears + 1].marks.cells == 0
   claim result[clears + 1].board.nothing_clears_or_falls()
 
-  var board = puzzle.start.dropped(puzzle.trigger) else panic("a puzzle's trigger is legal")
+  var board = puzzle.landed()
   landed = Marks { cells: board.occupied() & ~puzzle.start.occupied(), symbol: '@' }
   var shown: List<Frame> = [
     Frame { caption: "drop {puzzle.trigger.gem.name}", board, marks: landed },

@@ -65,7 +65,7 @@ spec fn Step.pairs_off(self, found: [Group]) -> Bool {
 pub fn Script.is_followed_by(self, puzzle: Puzzle) -> Bool {
   claim if result { @describes(puzzle) }
 
-  var board = puzzle.start.dropped(puzzle.trigger) else panic("a puzzle's trigger is legal")
+  var board = puzzle.landed()
   spec landed = board
   for done, step in @steps {
     invariant board == landed.after(done)

@@ -1,4 +1,6 @@
-import ./plain { Grid }
+import ./plain { Grid, board_of }
+import ./script
+import ./search { Goal }
 
 test "a pair is any two different colors" {
   (first, second) = (each(Gem.all), each(Gem.all))
@@ -22,4 +24,70 @@ test "a board's two colors are exchanged, and nothing else changes" (seed: u32, 
   }
 
   expect Grid.of(swapped) == grid
+}
+
+// Returns a request that the puzzle could have been composed for.
+fn request_for(puzzle: Puzzle, steps: Str? = none) -> Request {
+  Request {
+    goal: Goal { clears: puzzle.cascade.clears, finish: puzzle.cascade.finish },
+    script: if steps is some(text) { some(script.read(text)) } else { none },
+    needs_one_answer: false,
+    beam_width: 1,
+    tries: 1,
+  }
+}
+
+fn swap_longest(pair: Str, rows: Str, steps: Str? = none) -> Puzzle {
+  original = Puzzle.longest(board_of(rows)) else panic("it's a puzzle")
+  read(pair).of_puzzle(original, request_for(original, steps))
+}
+
+test "the trigger and the other answers change color, and stay in their columns" {
+  swapped = swap_longest(each("RG", "GR"), ".RRR....")
+  expect swapped.start == board_of(".GGG....")
+  expect swapped.trigger == Drop { gem: :green, column: 0 }
+  expect swapped.other_answers()
+    == [1, 2, 3, 4].map(column => Trial { drop: Drop { gem: :green, column }, clears: 1 })
+}
+
+test "a swap can't add, remove or move a flip" {
+  expect swap_longest(
+    "RP",
+    each("RRR.....", "PPP.....", "..PP.... .RRRPP.."),
+  ) fails Refusal.changes_flips
+}
+
+test "purple can be swapped if every clear flips as it did" {
+  expect swap_longest("GP", "RRR.....").start == board_of("RRR.....")
+
+  // Red and purple vanish together, in the second clear.
+  expect swap_longest("RP", "...PBP.R ...PPG.G .BBBRRRG").start
+    == board_of("...RBR.P ...RRG.G .BBBPPPG")
+}
+
+// The trigger's cascade would be the same, but another drop's would grow to match it.
+test "a swap can't add or remove an answer" {
+  rows = each("...B.R.. ..RRRPP. BBBPPGGG", "...B.P.. ..PPPRR. BBBRRGGG")
+  original = Puzzle.of(board_of(rows), Drop { gem: :green, column: 7 }) else panic("it's a puzzle")
+  expect read("RP").of_puzzle(original, request_for(original)) fails Refusal.changes_answers
+}
+
+test "a swap can't recolor the finish" {
+  expect swap_longest("RG", "RRR....B").cascade.finish == board_of(".......B")
+  expect swap_longest(each("RB", "BG", "BP"), "RRR....B") fails Refusal.breaks_finish
+}
+
+test "a swap has to leave each clear as its step asks" {
+  rows = ".YY..... .YRY.... GGGRRR.."
+  expect swap_longest("RY", rows, each("X,X+X", "G,R+Y", "G,R+X")).start
+    == board_of(".RR..... .RYR.... GGGYYY..")
+  expect swap_longest(each("GB", "RB", "RG"), rows, "G,R+X") fails Refusal.breaks_script
+}
+
+test "without purple, a swap never changes how a board plays" (seed: u32, pair: Swap) {
+  if pair.first == :purple or pair.second == :purple { return }
+  original = Puzzle.longest(plain.resting_grid(seed).board()) else return
+  var request = request_for(original)
+  request.goal.finish = pair.of_board(original.cascade.finish)
+  expect pair.of_puzzle(original, request).decoy_count() == original.decoy_count()
 }
