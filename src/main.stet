@@ -11,6 +11,7 @@ import ./puzzle { Puzzle }
 import ./report
 import ./script { Script }
 import ./search { BeamWidth, Clears, Flips, Goal }
+import ./swaps { Swap }
 
 // No input can fill the memory: there's one way to read it, and that stops within a megabyte.
 claim before io.Reader.read_all(_, max_bytes) { max_bytes <= 1_000_000 }
@@ -34,6 +35,7 @@ data Compose {
   clears: Clears?,          // how many clears the trigger sets off (12 by default, or the script's)
   flips: Flips?,            // how many of those reverse gravity (any number by default)
   finish: cli.FileOrDash?,  // the board that's left at the end (an empty one by default)
+  swap: Text?,              // exchange two colors in each puzzle, as in RG
   count: Count = 1,         // how many puzzles to print
   unique: Bool,             // only print puzzles that have one answer
   seed: u64?,               // repeat an earlier run
@@ -50,6 +52,7 @@ Compose is cli.Cli {
   clears as "-c --clears N",
   flips as "-f --flips N",
   finish as "--finish BOARD",
+  swap as "--swap PAIR",
   count as "-n --count N",
   seed as "-s --seed N"
 }
@@ -85,6 +88,16 @@ fn print(text: Str) {
 
 fn read_script(text: Str) -> Script {
   script.read(text) catch e { fail Failure.bad_input("--script: {e}") }
+}
+
+fn read_swap(text: Str) -> Swap {
+  swaps.read(text) catch e { fail Failure.bad_input("--swap: {e.message}") }
+}
+
+fn swap_puzzle(pair: Swap, puzzle: Puzzle, request: Request, number: Int) -> Puzzle {
+  pair.of_puzzle(puzzle, request) catch e {
+    fail Failure.bad_input("--swap: puzzle {number}: {e.message}")
+  }
 }
 
 const usual_clears = 12
@@ -172,6 +185,7 @@ fn compose(options: Compose, ink: Ink) {
     }
   }
 
+  pair = if options.swap is some(text) { some(read_swap(text)) } else { none }
   written = if options.script is some(text) { some(read_script(text)) } else { none }
   finish = if options.finish is some(file) { read_board(file) } else { Board {} }
   request = Request {
@@ -185,18 +199,23 @@ fn compose(options: Compose, ink: Ink) {
     tries: options.tries,
   }
 
+  // A run that's refused prints no puzzles, so they wait while a later one could refuse the swap.
+  must_wait = pair is some(it) and it.depends_on_puzzle(request)
   seed = options.seed else pick_seed()
-  var composer = Composer.new(request, seed), printed = 0
-  while printed < options.count and composer.next_puzzle(options.count - printed) is some(puzzle) {
-    if printed > 0 { print("\n") }
-    printed += 1
-    print(report.describe("Puzzle {printed}", puzzle, ink))
+  var composer = Composer.new(request, seed), found = 0, unprinted = ""
+  while found < options.count and composer.next_puzzle(options.count - found) is some(puzzle) {
+    if found > 0 { unprinted.push('\n') }
+    found += 1
+    shown = if pair is some(it) { swap_puzzle(it, puzzle, request, found) } else { puzzle }
+    unprinted.add(report.describe("Puzzle {found}", shown, ink))
+    if not must_wait { print(replace(edit unprinted, "")) }
   }
 
+  if must_wait { print(unprinted) }
   io.print_error("Checked {composer.candidates.with_commas()} candidates with --seed {seed}.")
-  if printed < options.count {
+  if found < options.count {
     fail Failure.not_found(
-      "found {printed} of {options.count} puzzles; a larger --beam or --tries may find more"
+      "found {found} of {options.count} puzzles; a larger --beam or --tries may find more"
     )
   }
 }

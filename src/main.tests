@@ -273,3 +273,112 @@ test "a script that no puzzle follows is searched for, and not found" with scena
     expect result.exit_code == 1 and result.stdout == "" and result.stderr.contains("found 0 of 1")
   })
 }
+
+const swapped_outputs = embed "../test/swapped/"
+
+test "a swap exchanges two colors in all that's printed" with scenarios {
+  (name, options) = each(
+    ("three", "--clears 3 --flips 0 --seed 8 --swap RG"),
+    ("twelve", "--clears 12 --seed 1 --swap BY"),
+    ("two_puzzles", "--clears 4 --flips 1 --count 2 --unique --seed 2 --swap GR"),
+    ("no_green", "--clears 1 --seed 3 --swap RG"),
+    ("caption", "--script X,P,X+X --seed 4 --swap RB"),
+    ("answers", "--clears 1 --finish - --seed 10 --swap RB"),
+  )
+
+  expected = swapped_outputs.first_where(it => it.0 == "{name}.out") else panic("it's embedded")
+  with_tool(() => {
+    result = run_command("compose {options}", input: "{empty_row.repeat(7)}YYYGGGYY\n")
+    expect result.exit_code == 0 and result.stdout == expected.1.utf8_lossy()
+  })
+}
+
+test "a swap prints the retyped puzzles if they're all true, and is otherwise refused" (
+  pair: Swap,
+  seed: u64,
+  choice: u8,
+) with scenarios {
+  scripts: List<Text> = ["X", "X,X,X", "X,P,X+X", "G,R+X", "X,R+Y", "G,R+P,B", "X,X+P,X"]
+  steps = scripts[Int(choice) % scripts.size]
+  with_tool(() => {
+    command = "compose --script {steps} -n 2 --beam 10 -s {seed}"
+    usual = run_command(command)
+    result = run_command("{command} --swap {pair.first.letter}{pair.second.letter}")
+    reports = usual.stdout.split_text("Puzzle ").list()
+    if reports[1..].all(text => plain_reader.can_swap(text, pair.first, pair.second, steps)) {
+      expect result.exit_code == usual.exit_code and result.stderr == usual.stderr
+      swapped = result.stdout.split_text("Puzzle ").list()
+      expect swapped.size == reports.size
+      for at in 1..reports.size {
+        plain_reader.expect_true(swapped[at], script: steps)
+        plain_reader.expect_swapped(reports[at], swapped[at], pair.first, pair.second)
+      }
+    } else {
+      expect result.exit_code == 2 and result.stdout == ""
+      expect result.stderr.starts_with("cascade: --swap: puzzle ")
+    }
+  })
+}
+
+test "a swapped gem is drawn in its new color" with scenarios {
+  with_tool(() => {
+    drawn = run_command("compose -c 1 -s 3 --swap RG", has_terminal: true).stdout
+    expect ["1;32mG", "7;32m@", "7;32m*"].all(gem => drawn.contains(gem))
+    expect not drawn.contains(";31m")
+  })
+}
+
+test "a swap that can't be made is refused, with the reason" with scenarios {
+  bad_pair = "a pair is two of R Y G B and P, in capitals with nothing between them"
+  (options, message) = each(
+    ("RR", "the two colors must be different"),
+    ("''", "{bad_pair}"),
+    ("R", "{bad_pair}"),
+    ("RGB", "{bad_pair}"),
+    ("rg", "{bad_pair}"),
+    ("RX", "{bad_pair}"),
+    ("RP", "puzzle 1: only purple flips gravity, so the cascade would change"),
+    (
+      "RP --script G,R+P,B",
+      "puzzle 1: only purple flips gravity, so the other answers would change",
+    ),
+    ("RG -c 2 --finish three", "puzzle 1: the colors that are left would no longer match --finish"),
+    ("RG --script R,Y", "puzzle 1: the colors that clear would no longer match --script"),
+  )
+
+  with_tool(() => {
+    expect run_command("compose --beam 10 --seed 9 --swap {options}")
+      == refusal(2, "--swap: {message}")
+  })
+}
+
+test "a swap that's refused for a later puzzle prints none of them" with scenarios {
+  options = each("-c 1 --swap RP -s 2", "-c 1 --swap PR -s 2", "--script Y,R+X --swap RG -s 4")
+  with_tool(() => {
+    two = run_command("compose {options} --beam 10 -n 2")
+    expect two.exit_code == 0 and two.stdout.count("Trigger") == 2
+
+    five = run_command("compose {options} --beam 10 -n 5")
+    expect five.exit_code == 2 and five.stdout == ""
+    expect five.stderr.starts_with("cascade: --swap: puzzle 3: ")
+  })
+}
+
+test "a swap of two absent colors changes nothing, even if too few are found" with scenarios {
+  pair = each("GB", "GP")
+  with_tool(() => {
+    command = "compose --script R -n 1000 --beam 1 --tries 1 --seed 1"
+    usual = run_command(command)
+    expect usual.exit_code == 1 and usual.stdout != ""
+    expect run_command("{command} --swap {pair}") == usual
+  })
+}
+
+test "solve takes no swap, and only compose's help lists it" with scenarios {
+  with_tool(() => {
+    result = run_command("solve three --swap RG")
+    expect result.exit_code == 2 and result.stdout == "" and result.stderr.contains("--swap")
+    expect run_command("compose --help").stdout.contains("--swap PAIR")
+    expect not run_command("solve --help").stdout.contains("--swap")
+  })
+}

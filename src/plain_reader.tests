@@ -12,11 +12,9 @@ const frame_spacing = 20
 // Reads the board and the trigger, and checks all else that's printed after the puzzle's title.
 pub fn expect_true(report: Str, script: Str? = none) {
   sections = report.trim_end().split_text("\n\n").list()
-  start = read_grid(sections[1].lines())
+  (start, trigger) = read_opening(report)
   expect start.is_at_rest()
 
-  trigger = plain.all_drops().first_where(it => sections[2].starts_with("Trigger: {name_of(it)}\n"))
-    else panic("there's no trigger")
   outcome = start.play(trigger) else panic("the trigger isn't legal")
   expect outcome.clears > 0
   if script is some(steps) {
@@ -42,6 +40,51 @@ pub fn expect_true(report: Str, script: Str? = none) {
   expect sections[2].cut('\n').1
     == "Other legal drops: {tried} tried, {decoys} with a shorter cascade{answers}"
   expect sections[3..].flat_map(cut_into_frames) == true_frames(start, trigger)
+}
+
+fn read_opening(report: Str) -> (Grid, Drop) {
+  sections = report.split_text("\n\n").list()
+  trigger = plain.all_drops().first_where(it => sections[2].starts_with("Trigger: {name_of(it)}\n"))
+    else panic("there's no trigger")
+  (read_grid(sections[1].lines()), trigger)
+}
+
+// Checks that two reports have the same title, board and trigger, but for two colors.
+pub fn expect_swapped(report: Str, swapped: Str, a: Gem, b: Gem) {
+  (start, trigger) = read_opening(report)
+  expect swapped.lines()[0] == report.lines()[0]
+  expect read_opening(swapped) == (retyped_grid(start, a, b), retyped_drop(trigger, a, b))
+}
+
+// Returns whether a report would be true and follow its script, if two colors were retyped.
+pub fn can_swap(report: Str, a: Gem, b: Gem, script: Str) -> Bool {
+  (start, trigger) = read_opening(report)
+  var grid = copy start, clears = 0
+  grid.gems[start.landing(trigger.column) else panic("the trigger isn't legal")] = trigger.gem
+  var retyped = retyped_grid(grid, a, b)
+  if not retyped.follows(script) { return false }
+  while grid.clear() {
+    if not retyped.clear() or retyped != retyped_grid(grid, a, b) { return false }
+    clears += 1
+  }
+
+  plain.all_drops().all(drop => {
+    before = start.play(drop)?.clears else return true
+    after = retyped_grid(start, a, b).play(retyped_drop(drop, a, b))?.clears else return false
+    before == after or max(before, after) < clears
+  })
+}
+
+fn retyped_gem(gem: Gem, a: Gem, b: Gem) -> Gem {
+  if gem == a { b } else if gem == b { a } else { gem }
+}
+
+fn retyped_drop(drop: Drop, a: Gem, b: Gem) -> Drop {
+  Drop { ..drop, gem: retyped_gem(drop.gem, a, b) }
+}
+
+fn retyped_grid(grid: Grid, a: Gem, b: Gem) -> Grid {
+  Grid { ..grid, gems: grid.gems.map(cell => cell.map(gem => retyped_gem(gem, a, b))) }
 }
 
 fn name_of(drop: Drop) -> Text { "{drop.gem.name} in column {drop.column + 1}" }

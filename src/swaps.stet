@@ -1,9 +1,11 @@
 // Exchanges two colors in a composed puzzle.
-import ./board { Board, Cascade, Drop, Gem }
+import ./board { Board, Cascade, Drop, Gem, flip_gem }
 import ./composer { Request }
 import ./puzzle { Puzzle, Trial }
 
 pub data Swap { first: Gem, second: Gem } where first != second
+
+fn Swap.changes(self, gem: Gem) -> Bool { gem == @first or gem == @second }
 
 fn Swap.of_gem(self, gem: Gem) -> Gem {
   if gem == @first { @second } else if gem == @second { @first } else { gem }
@@ -52,6 +54,16 @@ fn Swap.keeps_cascade(self, original: Puzzle, swapped: Puzzle) -> Bool {
 fn Swap.keeps_answers(self, original: Puzzle, swapped: Puzzle) -> Bool {
   expected = original.other_answers().map(trial => Trial { ..trial, drop: @of_drop(trial.drop) })
   Set.of(swapped.other_answers()) == Set.of(expected)
+}
+
+// Returns whether this might be refused for some of a request's puzzles, and not for others. That
+// takes purple, or a step such as R+X, which survives a swap of red and green only if X is green.
+pub fn Swap.depends_on_puzzle(self, request: Request) -> Bool {
+  @changes(flip_gem)
+    or (request.script is some(script) and script.steps.any(step => {
+      step.groups.any(wanted => wanted.gem is none)
+        and step.groups.any(wanted => wanted.gem is some(gem) and @changes(gem))
+    }))
 }
 
 pub table ReadError | message: Str {
