@@ -185,6 +185,16 @@ fn compose(options: Compose, ink: Ink) {
     }
   }
 
+  // What's shown is the puzzle that was just composed, changed only by a swap that was asked for.
+  claim before report.describe(_, shown, _) {
+    last Composer.next_puzzle(_, _) returned some(composed)
+      and if options.swap is some(given) {
+        any swaps.read(text) returned colors { text == given and colors.recolors(composed, shown) }
+      } else {
+        shown == composed
+      }
+  }
+
   pair = if options.swap is some(text) { some(read_swap(text)) } else { none }
   written = if options.script is some(text) { some(read_script(text)) } else { none }
   finish = if options.finish is some(file) { read_board(file) } else { Board {} }

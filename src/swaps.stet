@@ -1,5 +1,8 @@
 // Exchanges two colors in a composed puzzle.
-import ./board { Board, Cascade, Drop, Gem, flip_gem }
+part proofs/exchanging
+
+import ./board { Board, Cascade, Drop, Gem, Spot, flip_gem }
+import ./columns { Cells }
 import ./composer { Request }
 import ./puzzle { Puzzle, Trial }
 
@@ -13,9 +16,32 @@ fn Swap.of_gem(self, gem: Gem) -> Gem {
 
 fn Swap.of_drop(self, drop: Drop) -> Drop { Drop { ..drop, gem: @of_gem(drop.gem) } }
 
+// Says that each of the two colors has become the other, and that nothing else has changed.
+pub spec fn Swap.exchanges(self, before: Board, after: Board) -> Bool {
+  opaque
+  after.gravity == before.gravity and every spot: Spot {
+    after.code_at(spot) == exchanged(before.code_at(spot), @first.code, @second.code)
+  }
+}
+
+spec fn exchanged(code: Int, a: Int, b: Int) -> Int {
+  if code == a { b } else if code == b { a } else { code }
+}
+
 fn Swap.of_board(self, board: Board) -> Board {
+  claim @exchanges(board, result) by { board_is_exchanged(board, self) }
+
   (firsts, seconds) = (board.cells_of(@first), board.cells_of(@second))
   board.without(firsts | seconds).with_gems(@second, firsts).with_gems(@first, seconds)
+}
+
+// Says that the board and the trigger have the colors exchanged, with as many clears and flips.
+pub spec fn Swap.recolors(self, original: Puzzle, swapped: Puzzle) -> Bool {
+  @exchanges(original.start, swapped.start)
+    and swapped.trigger.column == original.trigger.column
+    and swapped.trigger.gem.code == exchanged(original.trigger.gem.code, @first.code, @second.code)
+    and swapped.cascade.clears == original.cascade.clears
+    and swapped.cascade.flips == original.cascade.flips
 }
 
 pub table Refusal | message: Str {
@@ -28,6 +54,11 @@ pub table Refusal | message: Str {
 // The new board is played afresh, since the game doesn't treat purple like the other colors. This
 // fails if it plays differently, or if it's no longer what was asked for.
 pub fn Swap.of_puzzle(self, original: Puzzle, request: Request) -> Puzzle {
+  claim if succeeds { @recolors(original, result) }
+  claim if succeeds { result.has_one_answer() == original.has_one_answer() }
+  claim if succeeds { composer.is_as_asked(result, request.goal) }
+  claim if succeeds and request.script is some(script) { script.describes(result) }
+
   swapped = Puzzle.of(@of_board(original.start), @of_drop(original.trigger))
     else panic("a swap changes no group before the first flip")
   if not @keeps_cascade(original, swapped) { fail Refusal.changes_flips }
@@ -73,6 +104,12 @@ pub table ReadError | message: Str {
 
 // Reads a pair such as "RG".
 pub fn read(text: Str) -> Swap {
+  claim if succeeds {
+    text.size == 2
+      and Char(text[0]) == result.first.letter
+      and Char(text[1]) == result.second.letter
+  }
+
   [some(first), some(second)] = text.bytes.map(Gem.from_letter) else fail ReadError.bad_pair
   if first == second { fail ReadError.same_color }
   Swap { first, second }
