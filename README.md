@@ -57,6 +57,7 @@ R R G B R R G R     R R G B R R G R     . . . . . . . .     R R G B R R * R
 | `-c`, `--clears N` | the number of clears, from 1 to 16, which fills the board | 12, or the script's |
 | `-f`, `--flips N` | how many of those are flips. Much more than half is seldom found | any |
 | `--finish BOARD` | the board that's left at the end | empty |
+| `--swap PAIR` | two colors to exchange in each puzzle, as under [Swapping colors](#swapping-colors) | none |
 | `-n`, `--count N` | how many puzzles to print | 1 |
 | `--unique` | print only puzzles with one answer. Otherwise those are just preferred | |
 | `-s`, `--seed N` | repeat a run. A run that picks its own seed gives it on standard error, before any puzzle | random |
@@ -67,7 +68,7 @@ R R G B R R G R     R R G B R R G R     . . . . . . . .     R R G B R R * R
 
 A BOARD is a file, or `-` for standard input, with eight rows of eight cells: `R`, `Y`, `G`, `B`, `P` or `.`. You can paste one that was printed. Gravity pulls down, unless there's a line of `=` above the rows. Nothing on it may be about to clear or fall, and its text can be at most 64 KiB.
 
-The exit code is 1 if too few puzzles were found or no drop clears anything, 2 for a bad option, script or board, and 3 if output was lost. If the reader goes away, as with `| head`, it ends quietly with 141.
+The exit code is 1 if too few puzzles were found or no drop clears anything, 2 for a bad option, script or board or a swap that can't be made, and 3 if output was lost. If the reader goes away, as with `| head`, it ends quietly with 141.
 
 ## Scripts
 A script lists the clears in the order that they happen, with commas between them and no spaces. This one asks for five green gems, then a flip, and then a red and a yellow group together:
@@ -112,6 +113,23 @@ A showpiece such as `R,Y,G,P,B5,R+Y,P6,G,B8` takes about a tenth of a second. Bu
 
 Doubles and triples in only two or three colors are hard too, and so is a finish that leaves little room. More `X`s, or a larger `--beam` or `--tries`, may help. Giving up can take ten seconds or more, and doesn't show that there's no such puzzle.
 
+## Swapping colors
+`--swap` prints the puzzles that the same command prints without it, with two colors exchanged. This one opens on green, where it would have opened on red:
+
+    tmp/cascade compose --clears 3 --flips 0 --seed 8 --swap RG
+
+A PAIR is two different color letters, in capitals and in either order. Neither has to be on the board. They're exchanged on the board and in the trigger, the frames, their captions and the other answers. The trigger stays in its column, and whatever is listed by color is in the usual order of the new colors. `solve` doesn't take `--swap`.
+
+Without `--script` or `--finish`, any two of red, yellow, green and blue can be swapped. But a swapped puzzle still has to be true, and to be the one that you asked for. So a swap is refused, with exit code 2, if it would do one of these:
+
+| It would | Refused | Allowed |
+|-|-|-|
+| Change the cascade or the other answers, since only purple flips gravity | most swaps with purple, such as `--script X,P,X --swap GP` | `--script R,Y --swap GP` |
+| Leave a board other than `--finish` | `--finish boards/finish.txt --swap RB` | a finish that has neither color |
+| Make a clear differ from its step in `--script` | `--script R,Y --swap RG` | `--script X,Y --swap RG`, or `--script Y,R+G --swap RG` |
+
+If a swap is refused for any of a run's puzzles, none of them is printed. So with purple, or with a step that has both an `X` and one of the two colors, the puzzles are kept in memory until the last has been found.
+
 ## How it works
 | In src/ | What it has |
 |-|-|
@@ -127,6 +145,7 @@ Doubles and triples in only two or three colors are hard too, and so is a finish
 | rewind.stet, script_search.stet | Undoing a step, and the beam search for a script. It tries a sample of each board's candidates, and more while the beam has room |
 | composer.stet, openings.stet | Searches run side by side, and the choice of a puzzle from what each finds |
 | puzzle.stet | Plays every legal drop. Nothing else can make a puzzle |
+| swaps.stet | Exchanges two colors in a puzzle, and plays it again to see whether it still holds |
 | drawing.stet, report.stet, main.stet | Text and the command line |
 | rules.stet, hole_rules.stet | The game and the opening of a hole, one cell at a time, for the claims to use |
 | proofs/ | The steps that prove those claims. They aren't compiled, and you needn't read them to know what's proved |
@@ -162,6 +181,12 @@ The proofs rest on src/rules.stet, which words the game one cell at a time and c
 
 Those stop at the puzzle and its frames. Turning them into text is only tested.
 
+**Proved** of `--swap`:
+- A puzzle that's shown starts from the board that was just composed, with the pair's two colors exchanged and nothing else changed. They're exchanged in its trigger too, which stays in its column.
+- Without `--swap`, the composed puzzle is shown as it is.
+
+That the same puzzles are composed with and without `--swap` is only tested.
+
 **Proved** of the search:
 - A composer never gives the same starting board twice.
 - The masks in columns.stet have just the cells that they should. Bit extraction moves each gem down its column by the number of gaps below it, and bit deposit undoes that.
@@ -173,14 +198,16 @@ Those stop at each function. Putting them together into a search is only tested.
 **Checked on every call:**
 - A composed puzzle has the clears, flips and finish that the options ask for, where an empty finish may be either way up. With `--unique`, one that has several answers is passed over. It's proved that `compose` shows no puzzle that would fail these checks, but not that it finds any.
 - Each clear of a scripted puzzle is exactly its step: the gems that vanish make whole groups, which pair off with the step's in color and size. It's proved that `compose` shows no other puzzle for the script as it was read, but not that it finds any.
+- A swapped puzzle has the original's frames and other answers, in the new colors, and passes the checks above. It's proved that one that's shown has as many clears and flips as the original, and has one answer just when that does.
 - Each board that a search keeps is played forward, to see that just its new gems vanish and that the rest falls back into place.
 - Every gem that's drawn has one of the five colors.
 
-Apart from `--unique`, a miss would stop the program before that puzzle is printed.
+Apart from `--unique`, a miss would stop the program before that puzzle is printed. For a swap, that's a refusal.
 
 **Only tested:**
 - That the printed text is true, with its captions and its counts of other drops. src/plain_reader.tests reads it as a player would, and replays it in a second, cell-by-cell version of the game, in src/plain.tests.
-- That options, scripts and boards are read correctly and refused when they should be, that a run that's cut short has given its seed, and the exit codes. Of reading, it's only proved that each read has a size limit.
+- That options, scripts and boards are read correctly and refused when they should be, that a run that's cut short has given its seed, and the exit codes. Of reading, it's only proved that each read has a size limit, and that a pair that's accepted has the colors of its two letters.
+- That a swap is refused only when it has to be, and that nothing is printed then.
 - That the 19 shapes are all that there are, that the search's other shortcuts (costs, forecasts, the queue and the beam) lose no candidate, and that the best puzzle is the one picked. They're compared with a search that plays every candidate forward, in src/plain_search.tests, and test/seeds.sh pins what some full-size runs print.
 - That a script's search can reach every shape and every way for groups to rest on each other. On crowded boards, it's compared with one that tries every place, in src/plain_rewind.tests.
 - That searches succeed, and that a seed gives the same puzzles on any number of cores.
