@@ -165,47 +165,47 @@ A beam of a million takes 1.3 s and 90 MB for 12 clears, or 16 s and 350 MB for 
 ## How sure it is
 The proofs rest on src/rules.stet, which words the game one cell at a time and calls none of the code that plays it.
 
+They cover a puzzle up to the point where it's turned into text. Reading your options, script and board is only tested, and so is printing. It isn't proved that `compose` finds a puzzle, that a swap is accepted, or that the program never crashes.
+
 **Proved** of the game, on every board:
-- The gems that are found to be in groups are just those that are joined to three more of their color.
-- A drop is refused just when its column's last cell is taken. Otherwise it adds its gem on top of that column, and changes nothing else.
-- A clear reverses gravity just when a purple gem vanishes. Every other gem stays in its column, in the same order on the screen, and none is left floating.
-- A cascade always ends, when no group is left, and its counts of clears and flips are right.
+- A gem counts as in a group exactly when it's joined to three more of its color.
+- A drop is refused exactly when its column is full. Otherwise it adds its gem on top of that column, and changes nothing else.
+- A clear reverses gravity exactly when a purple gem vanishes. Every gem that's left stays in its column, in the same order on the screen, and none is left floating.
+- A cascade always plays on until no group is left, without a crash, and its counts of clears and flips are right.
 
-**Proved** of every puzzle:
+**Proved** of every puzzle, including scripted and swapped ones:
 - Nothing on its board clears or falls before the drop.
-- Its trigger is legal, and gives exactly the number of clears and flips that the puzzle holds.
+- Its trigger is legal, and sets off exactly the stated numbers of clears and flips.
 - It counts as having one answer exactly when every other legal drop sets off fewer clears.
-- Its other answers are just the other drops that set off as many clears or more, each with its true number. One "Also an answer" line is made for each.
-- Its frames are the drop, each clear in turn, and the puzzle's finish. They mark just the gem that was dropped or those that vanish, and each board follows from the one before.
-- The trigger that `solve` picks has the longest cascade, and is the leftmost that does. On a board at rest, it finds none just when no drop clears anything.
-
-Those stop at the puzzle and its frames. Turning them into text is only tested.
+- Its other answers are exactly the other drops that set off as many clears or more, each with its true number.
+- Its frames are the drop, each clear in turn, and the finish. They mark just the gem that was dropped or those that vanish, and each board follows from the one before.
+- The trigger that `solve` picks has the longest cascade, and is the leftmost that does. On a board that it accepts, it picks one unless no drop clears anything.
 
 **Proved** of `--swap`:
-- A puzzle that's shown starts from the board that was just composed, with the pair's two colors exchanged and nothing else changed. They're exchanged in its trigger too, which stays in its column.
-- Without `--swap`, the composed puzzle is shown as it is.
+- A swapped puzzle starts from the composed board, with the pair's two colors exchanged and nothing else changed. They're exchanged in its trigger too, which stays in its column.
+- Without `--swap`, the composed puzzle is left as it is.
 
-That the same puzzles are composed with and without `--swap` is only tested.
+That a seed composes the same puzzles with and without `--swap` is only tested.
 
-**Proved** of the search:
-- A composer never gives the same starting board twice.
-- The masks in columns.stet have just the cells that they should. Bit extraction moves each gem down its column by the number of gaps below it, and bit deposit undoes that.
-- On a board with no floating gem, the sieve finds just the holes that fit, rest on something and leave no group, for each of the 19 shapes that are listed. For a hole that fits, the tests of which cells it cuts and which gems it touches are exact.
-- On a board at rest, trying two drops at a time counts just the drops that clear something.
+**Proved** of single parts of the search:
+- The part that hands out a run's puzzles never gives the same starting board twice.
+- Its quick way of making gems fall moves each one by the number of gaps under it, and lifting them undoes that.
+- Without a script, it finds exactly the places where a gap for a group can be opened: those where the gap fits, rests on something and leaves no group on the board. It also tells exactly which gems the gap would touch. Both hold for each of its 19 shapes, on any board with no floating gem.
+- Its quick count of the drops that clear something on a starting board is right.
 
-Those stop at each function. Putting them together into a search is only tested. The proofs are about calls that return: only playing a cascade is proved never to stop the program.
+Putting those parts together is only tested.
 
-**Checked on every call:**
-- A composed puzzle has the clears, flips and finish that the options ask for, where an empty finish may be either way up. With `--unique`, one that has several answers is passed over. It's proved that `compose` shows no puzzle that would fail these checks, but not that it finds any.
-- Each clear of a scripted puzzle is exactly its step: the gems that vanish make whole groups, which pair off with the step's in color and size. It's proved that `compose` shows no other puzzle for the script as it was read, but not that it finds any.
-- A swapped puzzle has the original's frames and other answers, in the new colors, and passes the checks above. It's proved that one that's shown has as many clears and flips as the original, and has one answer just when that does.
-- Each board that a search keeps is played forward, to see that just its new gems vanish and that the rest falls back into place.
+**Checked on every call,** before a puzzle is printed:
+- A composed puzzle has the clears, flips and finish that you asked for, and one answer if you gave `--unique`. An empty finish may be either way up.
+- Each clear of a scripted puzzle is exactly its step: those groups, in those colors and sizes, and nothing else.
+- A swapped puzzle has the original's frames and other answers, in the new colors.
+- On each board that a search keeps, just the new gems vanish, and the rest fall back into place.
 - Every gem that's drawn has one of the five colors.
 
-Apart from `--unique`, a miss would stop the program before that puzzle is printed. For a swap, that's a refusal.
+It's proved that `compose` shows no puzzle, swapped or not, that would fail either of the first two checks. With `--unique`, a puzzle that has several answers is passed over. A swap that fails a check is refused, and any other failure would stop the program.
 
 **Only tested:**
-- That the printed text is true, with its captions and its counts of other drops. src/plain_reader.tests reads it as a player would, and replays it in a second, cell-by-cell version of the game, in src/plain.tests.
+- That the printed text is true, with its captions, its "Also an answer" lines and its counts of other drops. src/plain_reader.tests reads it as a player would, and replays it in a second, cell-by-cell version of the game, in src/plain.tests.
 - That options, scripts and boards are read correctly and refused when they should be, that a run that's cut short has given its seed, and the exit codes. Of reading, it's only proved that each read has a size limit, and that a pair that's accepted has the colors of its two letters.
 - That a swap is refused only when it has to be, and that nothing is printed then.
 - That the 19 shapes are all that there are, that the search's other shortcuts (costs, forecasts, the queue and the beam) lose no candidate, and that the best puzzle is the one picked. They're compared with a search that plays every candidate forward, in src/plain_search.tests, and test/seeds.sh pins what some full-size runs print.
