@@ -31,3 +31,19 @@ I compared the built program's whole output with that of a separate, cell-by-cel
 - Four commands against the build from before swaps, and two against the one from before scripts. The output was the same, and the times were within 7%.
 
 I didn't try another kind of processor.
+
+## 2027-01-08, a second review, at 8f53b69
+I found no new bug. The code hasn't changed since the review above, so its bug and its questions still stand.
+
+### For the owner to decide
+1. **Should `--flips` find more when over half of the clears are flips?** README.md says that "much more than half" is seldom found. But over 40 seeds, `-c 14 -f 8` was found for just one, and `-c 16 -f 9` and `-c 9 -f 6` for none. The advice to raise `--beam` or `--tries` can be of little use. With seed 1, `-c 9 -f 6` still failed with `--tries 2000` and with `--beam 3000000`, and was found with `--beam 150000000`, in 5 GB. Yet `--script P,P,P,X,P,X,P,P,X -f 6` gave such a puzzle in a tenth of a second.
+
+### What I tried
+- **Other builds and processors.** About 3,600 random commands printed the same from the plain build, the release and a build without AVX-512, as did the 2,600 that I also gave to a development build. So did 900 more from a copy that was made to see no AVX or BMI. Many had beams at the edges of the search's pages, shards and batches, or finishes with full columns.
+- **Missed puzzles, and which comes first.** For about 4,000 requests of one to three clears, half with `--unique`, I listed every puzzle that exists with a separate program. About 1,100 had any. `compose` printed all 70,000 and no others, once each, with one answer first and then the most shorter cascades.
+- **A smaller `--count`** printed the first puzzles of the larger one, in about 3,300 pairs of runs.
+- **Ordinary scripts.** Of about 10,500 with `--unique`, groups of four to six, some doubles and no color twice running, 18 weren't found. Each of those had 62 gems or more.
+- **Terminals and streams.** Color on a terminal, with `NO_COLOR` and with `TERM=dumb`; a board that's typed in, or comes a byte at a time; pipes that don't block; stopping, resuming and interrupting a run; a limit on file size; standard error that's full or closed; and odd file names and ways to write options.
+- **Large runs.** 10,000 puzzles of 12 clears took 14 s, and 500,000 with `-c 6 --beam 5` took 10 s and 33 MB.
+
+I couldn't try ARM, since this toolchain wouldn't build for it.
