@@ -103,6 +103,52 @@ test "a number that's out of range is refused" with scenarios {
   })
 }
 
+fn given_twice(name: Str) -> CommandResult { refusal(2, "{name} was given twice (see --help)") }
+
+test "a second swap or script is refused" with scenarios {
+  (name, first, second) =
+    each(("--swap", "RG", "YB"), ("--swap", "RR", "YB"), ("--script", "R,Y", "G,B"))
+  with_tool(() => {
+    expect run_command("compose --seed 1 {name} {first} {name} {second}") == given_twice(name)
+  })
+}
+
+test "no option takes two values, in any spelling, even if they agree" with scenarios {
+  (name, short_name, value) = each(
+    ("--script", "", "R,Y"),
+    ("--clears", "-c", "3"),
+    ("--flips", "-f", "1"),
+    ("--finish", "", "three"),
+    ("--swap", "", "RG"),
+    ("--count", "-n", "1"),
+    ("--seed", "-s", "1"),
+    ("--beam", "", "2000"),
+    ("--tries", "", "20"),
+    ("--color", "", "auto"),
+  )
+
+  var spellings: List<Text> = ["{name} {value}", "{name}={value}"]
+  if short_name != "" { spellings += ["{short_name} {value}", "{short_name}{value}"] }
+  with_tool(
+    () => for first in spellings {
+      for second in spellings {
+        expect run_command("compose {first} {second}") == given_twice(name)
+      }
+    }
+  )
+}
+
+test "--color is given only once, on either side of either command" with scenarios {
+  command = each("compose -c 1", "solve three")
+  line = each(
+    "--color always --color off {command}",
+    "--color always {command} --color off",
+    "{command} --color always --color off",
+  )
+
+  with_tool(() => { expect run_command(line) == given_twice("--color") })
+}
+
 test "solve shows the longest cascade, from a file or standard input" with scenarios {
   with_tool(() => {
     solved = CommandResult { stdout: three_solved.utf8_lossy() }
