@@ -16,6 +16,8 @@
 9. Without `--script`, a seed gives me the same puzzles as it did before there were scripts, as quickly.
 10. A swapped puzzle starts from the board that I'd get without `--swap`, with just those two colors exchanged.
 11. Without `--swap`, a seed gives me the same puzzles as it did before there were swaps, with or without a script, and as quickly.
+12. No value that I give is silently overridden by another for the same option.
+13. A command that repeats no option prints the same puzzles as it did before repeats were refused, as quickly.
 
 ## Other rules
 The owner has settled these nine readings of SPEC.md.

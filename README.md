@@ -64,7 +64,7 @@ R R G B R R G R     R R G B R R G R     . . . . . . . .     R R G B R R * R
 | `--beam N` | how many boards a search keeps after undoing each clear | 2000 |
 | `--tries N` | how many searches to run for a puzzle before giving up | 20 |
 
-`solve` tries every drop on a board, such as one that you've edited, and shows the longest cascade. Both commands take `--color auto`, `always` or `off`.
+`solve` tries every drop on a board, such as one that you've edited, and shows the longest cascade. Both commands take `--color auto`, `always` or `off`. An option that takes a value is refused if it's given twice, even if the values agree.
 
 A BOARD is a file, or `-` for standard input, with eight rows of eight cells: `R`, `Y`, `G`, `B`, `P` or `.`. You can paste one that was printed. Gravity pulls down, unless there's a line of `=` above the rows. Nothing on it may be about to clear or fall, and its text can be at most 64 KiB.
 
