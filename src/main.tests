@@ -330,6 +330,7 @@ test "a swap exchanges two colors in all that's printed" with scenarios {
     ("no_green", "--clears 1 --seed 3 --swap RG"),
     ("caption", "--script X,P,X+X --seed 4 --swap RB"),
     ("answers", "--clears 1 --finish - --seed 10 --swap RB"),
+    ("red_and_any", "--seed 8 --script Y,R+X --swap RG"),
   )
 
   expected = swapped_outputs.first_where(it => it.0 == "{name}.out") else panic("it's embedded")
@@ -395,6 +396,46 @@ test "a swap that can't be made is refused, with the reason" with scenarios {
   with_tool(() => {
     expect run_command("compose --beam 10 --seed 9 --swap {options}")
       == refusal(2, "--swap: {message}")
+  })
+}
+
+fn finish_refusal() -> CommandResult {
+  refusal(2, "--swap: the colors that are left would no longer match --finish")
+}
+
+fn step_refusal(number: Int) -> CommandResult {
+  refusal(2, "--swap: step {number}: the colors that clear would no longer match --script")
+}
+
+// With no --seed, a run that got as far as a search would have said which one it picked.
+test "a swap that the script rules out is refused before the search" with scenarios {
+  (options, number) = each(
+    ("R8,Y --seed 1", 1),
+    ("Y8,R5+X --beam 1 --tries 1 --seed 1", 2),
+    ("R,Y,G,P,B5,R+Y,P6,G,B8", 1),
+    ("X,R+G,R+X,R+Y,G", 4),
+    ("X,R+R+X", 2),
+    ("X,R+G+G", 2),
+    ("X,R5+G", 2),
+  )
+
+  with_tool(() => {
+    expect run_command("compose --script {options} --swap RG") == step_refusal(number)
+  })
+}
+
+test "a swap that the finish rules out is refused before the search" with scenarios {
+  finish = "{empty_row.repeat(6)}..Y..Y..\n..RGGR..\n"
+  with_tool(() => {
+    expect run_command("compose --seed 1 --clears 9 --flips 8 --finish - --swap RB", input: finish)
+      == finish_refusal()
+  })
+}
+
+test "any other swap is searched for, even if no puzzle is found" with scenarios {
+  with_tool(() => {
+    result = run_command("compose --seed 1 --script R8,Y --swap GB")
+    expect result.exit_code == 1 and result.stdout == "" and result.stderr.contains("found 0 of 1")
   })
 }
 
