@@ -1,5 +1,6 @@
 // These tests run the real main on a simulated machine.
 import server/scenarios { CommandResult, run_command, start_command }
+import ./board { Gem }
 import ./plain_reader
 
 const three: [u8] = embed "../boards/three.txt"
@@ -429,6 +430,36 @@ test "a swap that the finish rules out is refused before the search" with scenar
   with_tool(() => {
     expect run_command("compose --seed 1 --clears 9 --flips 8 --finish - --swap RB", input: finish)
       == finish_refusal()
+  })
+}
+
+// Few sizes are drawn, so that a step's groups often share one.
+data DrawnGroup { gem: Gem?, has_five: Bool }
+type DrawnStep = List<DrawnGroup> where 1 <= it.size <= 3
+
+fn step_text(step: DrawnStep) -> Text {
+  step.map(it => "{it.gem?.letter else 'X'}{if it.has_five { "5" } else { "" }}").join("+")
+}
+
+test "a swap is searched for just when the finish and every step could survive it" (
+  pair: Swap,
+  left_over: Gem?,
+  opening: Gem?,
+  later: [DrawnStep; 2],
+) with scenarios {
+  steps: List<Text> = ["{opening?.letter else 'X'}", step_text(later[0]), step_text(later[1])]
+  options = "--script {steps.join(",")} --swap {pair.first.letter}{pair.second.letter}"
+  finish = "{empty_row.repeat(7)}{left_over?.letter else '.'}......."
+  spoiled = steps.find_where(step => not plain_reader.can_swap_step(step, pair.first, pair.second))
+  with_tool(() => {
+    result = run_command("compose {options} --finish - --beam 1 --tries 1", input: finish)
+    if left_over == pair.first or left_over == pair.second {
+      expect result == finish_refusal()
+    } else if spoiled is some(at) {
+      expect result == step_refusal(at + 1)
+    } else {
+      expect result.stderr.starts_with("Composing with --seed ")
+    }
   })
 }
 

@@ -71,8 +71,10 @@ pub fn Grid.group_names(self) -> List<Text> {
 }
 
 // Returns whether the groups are just those of a script's step, such as "R5+X".
-pub fn Grid.shows(self, step: Str) -> Bool {
-  var left = @group_names()
+pub fn Grid.shows(self, step: Str) -> Bool { match_step(@group_names(), step) }
+
+pub fn match_step(group_names: [Text], step: Str) -> Bool {
+  var left = copy group_names
   for written in step.split('+').list().sorted_by(it => it.starts_with("X")) {
     name = if written.size == 1 { "{written}4" } else { "{written}" }
     at = left.find_where(it => it.ends_with(name.trim_prefix("X"))) else return false

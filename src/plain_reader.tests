@@ -75,6 +75,24 @@ pub fn can_swap(report: Str, a: Gem, b: Gem, script: Str) -> Bool {
   })
 }
 
+// Returns whether some clear matches a step both before and after two colors are retyped. It tries
+// every color for each X.
+pub fn can_swap_step(step: Str, a: Gem, b: Gem) -> Bool {
+  colorings(step).any(clear => {
+    names = clear.split('+').map(written => {
+      gem = Gem.all.first_where(it => initial(it) == written[..1]) else panic("it has a color")
+      "{initial(retyped_gem(gem, a, b))}{written[1..].pad_end(1, '4')}"
+    })
+
+    plain.match_step(names, step)
+  })
+}
+
+fn colorings(step: Str) -> List<Text> {
+  (before, some(after)) = step.cut('X') else return ["{step}"]
+  Gem.all.flat_map(gem => colorings("{before}{initial(gem)}{after}"))
+}
+
 fn retyped_gem(gem: Gem, a: Gem, b: Gem) -> Gem {
   if gem == a { b } else if gem == b { a } else { gem }
 }
