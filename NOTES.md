@@ -18,6 +18,7 @@
 11. Without `--swap`, a seed gives me the same puzzles as it did before there were swaps, with or without a script, and as quickly.
 12. No value that I give is silently overridden by another for the same option.
 13. A command that repeats no option prints the same puzzles as it did before repeats were refused, as quickly.
+14. A swap is refused before the search only if it would be refused for every puzzle that could be found.
 
 ## Other rules
 The owner has settled these nine readings of SPEC.md.
@@ -45,5 +46,5 @@ The program also keeps to these.
 - An `X` may take the color of another group in its step, so `R+X` can be two red groups that don't touch.
 - A scripted clear's caption names each color once and gives no sizes, so `R+R` and `R8` are both "red".
 - If a script has several faults, I'm told of one. Its spelling and its first step are checked before the finish is read.
-- A swap is judged on the puzzles that are found. So only a badly formed pair is refused before the search, and a run that finds none still ends with exit code 1.
-- If a swap can't be made for several reasons, I'm told of one, for the first puzzle that has any.
+- A swap's refusal before the search takes no account of flips. So `--script X,X --flips 1 --swap RP` is searched for, and a run that finds no puzzle ends with exit code 1.
+- If a swap can't be made for several reasons, I'm told of one: the finish, or else the first step that rules it out, or else the first puzzle that does. A fault in the script, the finish, `--clears` or `--flips` comes before those.

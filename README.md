@@ -128,7 +128,11 @@ Without `--script` or `--finish`, any two of red, yellow, green and blue can be 
 | Leave a board other than `--finish` | `--finish boards/finish.txt --swap RB` | a finish that has neither color |
 | Make a clear differ from its step in `--script` | `--script R,Y --swap RG` | `--script X,Y --swap RG`, or `--script Y,R+G --swap RG` |
 
-If a swap is refused for any of a run's puzzles, none of them is printed. So with purple, or with a step that has both an `X` and one of the two colors, the puzzles are kept in memory until the last has been found.
+Two kinds are refused before any search, since no puzzle could survive them:
+- The finish has a gem of either color.
+- The script has a step that no clear could match both before and after the swap, going only by colors and sizes, whatever colors its `X`s take. With `--swap RG`, that's so of `R`, `R+Y` and `R5+X`, and not of `X`, `R+G` or `R+X`.
+
+Every other swap is judged on the puzzles that are found. If it's refused for any of a run's puzzles, none of them is printed. So with purple, or with a step that has both an `X` and one of the two colors, the puzzles are kept in memory until the last has been found.
 
 ## How it works
 | In src/ | What it has |

@@ -209,6 +209,10 @@ fn compose(options: Compose, ink: Ink) {
     tries: options.tries,
   }
 
+  if pair is some(it) and it.obstacle(request) is some(obstacle) {
+    fail Failure.bad_input("--swap: {obstacle}")
+  }
+
   // A run that's refused prints no puzzles, so they wait while a later one could refuse the swap.
   must_wait = pair is some(it) and it.depends_on_puzzle(request)
   seed = options.seed else pick_seed()

@@ -341,6 +341,11 @@ test "a swap exchanges two colors in all that's printed" with scenarios {
   })
 }
 
+fn unswappable_step(steps: Str, pair: Swap) -> Int? {
+  written = steps.split(',').list()
+  1 + try written.find_where(step => not plain_reader.can_swap_step(step, pair.first, pair.second))
+}
+
 test "a swap prints the retyped puzzles if they're all true, and is otherwise refused" (
   pair: Swap,
   seed: u64,
@@ -353,7 +358,10 @@ test "a swap prints the retyped puzzles if they're all true, and is otherwise re
     usual = run_command(command)
     result = run_command("{command} --swap {pair.first.letter}{pair.second.letter}")
     reports = usual.stdout.split_text("Puzzle ").list()
-    if reports[1..].all(text => plain_reader.can_swap(text, pair.first, pair.second, steps)) {
+    swappable = reports[1..].count(it => plain_reader.can_swap(it, pair.first, pair.second, steps))
+    if unswappable_step(steps, pair) is some(number) {
+      expect result == step_refusal(number) and swappable == 0
+    } else if swappable == reports.size - 1 {
       expect result.exit_code == usual.exit_code and result.stderr == usual.stderr
       swapped = result.stdout.split_text("Puzzle ").list()
       expect swapped.size == reports.size
@@ -390,8 +398,9 @@ test "a swap that can't be made is refused, with the reason" with scenarios {
       "RP --script G,R+P,B",
       "puzzle 1: only purple flips gravity, so the other answers would change",
     ),
-    ("RG -c 2 --finish three", "puzzle 1: the colors that are left would no longer match --finish"),
-    ("RG --script R,Y", "puzzle 1: the colors that clear would no longer match --script"),
+    ("RG -c 2 --finish three", "the colors that are left would no longer match --finish"),
+    ("RG --script R,Y", "step 1: the colors that clear would no longer match --script"),
+    ("RB --script Y,R+X", "puzzle 1: the colors that clear would no longer match --script"),
   )
 
   with_tool(() => {
@@ -447,16 +456,18 @@ test "a swap is searched for just when the finish and every step could survive i
   opening: Gem?,
   later: [DrawnStep; 2],
 ) with scenarios {
-  steps: List<Text> = ["{opening?.letter else 'X'}", step_text(later[0]), step_text(later[1])]
-  options = "--script {steps.join(",")} --swap {pair.first.letter}{pair.second.letter}"
+  steps = "{opening?.letter else 'X'},{step_text(later[0])},{step_text(later[1])}"
+  options = "--script {steps} --swap {pair.first.letter}{pair.second.letter}"
   finish = "{empty_row.repeat(7)}{left_over?.letter else '.'}......."
-  spoiled = steps.find_where(step => not plain_reader.can_swap_step(step, pair.first, pair.second))
   with_tool(() => {
     result = run_command("compose {options} --finish - --beam 1 --tries 1", input: finish)
-    if left_over == pair.first or left_over == pair.second {
+    if left_over is none and later[1].any(it => it.gem == :purple) {
+      expect result
+        == refusal(2, "--script: step 3: the last step can't have P when the finish is empty")
+    } else if left_over == pair.first or left_over == pair.second {
       expect result == finish_refusal()
-    } else if spoiled is some(at) {
-      expect result == step_refusal(at + 1)
+    } else if unswappable_step(steps, pair) is some(number) {
+      expect result == step_refusal(number)
     } else {
       expect result.stderr.starts_with("Composing with --seed ")
     }

@@ -20,6 +20,11 @@ pub data Script { steps: List<Step> } where steps.size >= 1
 
 pub fn Script.gem_count(self) -> Int { @steps.sum(step => step.groups.sum(wanted => wanted.size)) }
 
+// With no gem, this counts the groups that may have any color.
+pub fn Step.count_of(self, gem: Gem?, size: GroupSize) -> Int {
+  @groups.count(wanted => wanted == Wanted { gem, size })
+}
+
 pub fn Step.must_flip(self) -> Bool { @groups.any(wanted => wanted.gem == flip_gem) }
 
 fn Step.may_flip(self) -> Bool { @must_flip() or @groups.any(wanted => wanted.gem is none) }

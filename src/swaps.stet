@@ -5,6 +5,7 @@ import ./board { Board, Cascade, Drop, Gem, Spot, flip_gem }
 import ./columns { Cells }
 import ./composer { Request }
 import ./puzzle { Puzzle, Trial }
+import ./script { Step }
 
 pub data Swap { first: Gem, second: Gem } where first != second
 
@@ -85,6 +86,36 @@ fn Swap.keeps_cascade(self, original: Puzzle, swapped: Puzzle) -> Bool {
 fn Swap.keeps_answers(self, original: Puzzle, swapped: Puzzle) -> Bool {
   expected = original.other_answers().map(trial => Trial { ..trial, drop: @of_drop(trial.drop) })
   Set.of(swapped.other_answers()) == Set.of(expected)
+}
+
+// A part of a request that no puzzle could meet both before and after a swap. Steps are numbered
+// from 1.
+pub type Obstacle = finish | step(Int)
+
+Obstacle is Shown {
+  fn text(self) -> Text {
+    match self {
+      :finish => Refusal.breaks_finish.message
+      :step(number) => "step {number}: {Refusal.breaks_script.message}"
+    }
+  }
+}
+
+// This goes only by colors and sizes, so a swap with no obstacle may still be refused for a puzzle.
+pub fn Swap.obstacle(self, request: Request) -> Obstacle? {
+  finish = request.goal.finish
+  if @of_board(finish) != finish { return :finish }
+  steps = (try request.script).steps
+  :step(1 + try steps.find_where(step => not @may_keep(step)))
+}
+
+// A clear that matches both before and after has a group of the other color, and of the same size,
+// for each group of either color that the step names. Any that the step doesn't name takes an X.
+fn Swap.may_keep(self, step: Step) -> Bool {
+  step.groups.all(wanted => {
+    unpaired = step.count_of(@first, wanted.size) - step.count_of(@second, wanted.size)
+    unpaired.abs() <= step.count_of(none, wanted.size)
+  })
 }
 
 // Returns whether this might be refused for some of a request's puzzles, and not for others. That

@@ -1,4 +1,5 @@
 import ./plain { Grid, board_of }
+import ./plain_reader
 import ./script
 import ./search { Goal }
 
@@ -90,4 +91,30 @@ test "without purple, a swap never changes how a board plays" (seed: u32, pair: 
   var request = request_for(original)
   request.goal.finish = pair.of_board(original.cascade.finish)
   expect pair.of_puzzle(original, request).decoy_count() == original.decoy_count()
+}
+
+// A step has at most three groups, so three sizes give every way for them to agree or differ.
+test "every step is ruled out just when no colors for its Xs would survive the swap" {
+  names = ["4", "5", "8"].flat_map(size => "RYGBPX".char_list().map(letter => "{letter}{size}"))
+  var steps = copy names
+  for first in names {
+    for second in names {
+      steps.push("{first}+{second}")
+      for third in names { steps.push("{first}+{second}+{third}") }
+    }
+  }
+
+  pair = read(each("RG", "BY", "PR"))
+  for text in steps {
+    expect pair.may_keep(script.read("X,{text}").steps[1])
+      == plain_reader.can_swap_step(text, pair.first, pair.second)
+  }
+}
+
+test "a finish is an obstacle just when it has a gem of either color" (seed: u32, pair: Swap) {
+  grid = plain.resting_grid(seed)
+  goal = Goal { clears: 1, finish: grid.board() }
+  obstacle = pair.obstacle(Request { goal, needs_one_answer: false, beam_width: 1, tries: 1 })
+  has_either = grid.gems.has(pair.first) or grid.gems.has(pair.second)
+  expect obstacle == if has_either { some(Obstacle.finish) } else { none }
 }
