@@ -75,6 +75,20 @@ test "compose prints what it found, and says so when that's too few" with scenar
   })
 }
 
+const usual_advice = "a larger --beam or --tries may find more"
+const flip_advice = "so many flips are hard to find: try fewer --flips, or place them with --script"
+
+test "a run with too many flips says what would help" with scenarios {
+  with_tool(() => {
+    result = run_command("compose --seed 1 --clears 9 --flips 6")
+    expect result.exit_code == 1 and result.stdout == ""
+    expect result.stderr.ends_with(": found 0 of 1 puzzles; {usual_advice}, but {flip_advice}\n")
+
+    expect run_command("compose --seed 1 --clears 9 --flips 5").exit_code == 0
+    expect run_command("compose --seed 1 --script P,P,P,X,P,X,P,P,X --flips 6").exit_code == 0
+  })
+}
+
 test "compose takes a number of flips and a finish" with scenarios {
   with_tool(() => {
     result = run_command("compose -c 3 --flips 1 --finish three --beam 10 --seed 1")
