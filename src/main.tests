@@ -89,6 +89,35 @@ test "a run with too many flips says what would help" with scenarios {
   })
 }
 
+// Asks for more puzzles than so narrow a search can find, and reads its advice.
+fn blames_flips(options: Str) -> Bool {
+  result = run_command("compose {options} -n 1000 --unique --beam 1 --tries 1 --seed 1")
+  advice = result.stderr.trim_end().cut_text(" of 1000 puzzles; ").1
+  expect result.exit_code == 1
+  if advice == usual_advice { return false }
+  expect advice == "{usual_advice}, but {flip_advice}"
+  true
+}
+
+test "flips are blamed just when there's no script, and over half of the clears flip"
+    with scenarios {
+  (option, clears) = (each("-c", "--script"), each(1..=16))
+  with_tool(
+    () => for flips in 0..clears {
+      value = if option == "-c" { "{clears}" } else { "X{",X".repeat(clears - 1)}" }
+      expect blames_flips("{option} {value} -f {flips}")
+        == (option == "-c" and flips > clears - flips)
+    }
+  )
+}
+
+test "the advice on flips allows for the defaults, and for a finish" with scenarios {
+  with_tool(() => {
+    expect blames_flips("-f 7") and not blames_flips("-f 6") and not blames_flips("-c 16")
+    expect blames_flips("-c 1 -f 1 --finish three")
+  })
+}
+
 test "compose takes a number of flips and a finish" with scenarios {
   with_tool(() => {
     result = run_command("compose -c 3 --flips 1 --finish three --beam 10 --seed 1")
