@@ -29,7 +29,7 @@ The owner has settled these nine readings of SPEC.md.
 - A candidate is a place for a group, in one color, that leaves no other group. They're found with bit masks, and counted in "Checked N candidates". Those that touch their own color, or cost too much to be kept, are dropped without being played. Every one that's kept is played forward.
 - The last clear may not be a flip if it empties the board. So `--clears 3 --flips 3` is refused, though the game allows it.
 - Mirrored and recolored boards are different puzzles. A run only leaves out exact repeats.
-- I'm never told that no such puzzle exists, only that none was found, and that a larger `--beam` or `--tries` may help.
+- I'm never told that no such puzzle exists, only that none was found, and that a larger `--beam` or `--tries` may help. If there's no script and `--flips` is more than half of the clears, I'm also told that so many are hard to find, and to ask for fewer or place them with `--script`.
 - `--beam` has no upper limit, so a huge one can use up the memory.
 
 The program also keeps to these.

@@ -55,7 +55,7 @@ R R G B R R G R     R R G B R R G R     . . . . . . . .     R R G B R R * R
 |-|-|-|
 | `--script STEPS` | the groups of each clear, as under [Scripts](#scripts) | one group of four, in any color |
 | `-c`, `--clears N` | the number of clears, from 1 to 16, which fills the board | 12, or the script's |
-| `-f`, `--flips N` | how many of those are flips. Much more than half is seldom found | any |
+| `-f`, `--flips N` | how many of those are flips. For the most that are usually found, see [Many flips](#many-flips) | any |
 | `--finish BOARD` | the board that's left at the end | empty |
 | `--swap PAIR` | two colors to exchange in each puzzle, as under [Swapping colors](#swapping-colors) | none |
 | `-n`, `--count N` | how many puzzles to print | 1 |
@@ -69,6 +69,19 @@ R R G B R R G R     R R G B R R G R     . . . . . . . .     R R G B R R * R
 A BOARD is a file, or `-` for standard input, with eight rows of eight cells: `R`, `Y`, `G`, `B`, `P` or `.`. You can paste one that was printed. Gravity pulls down, unless there's a line of `=` above the rows. Nothing on it may be about to clear or fall, and its text can be at most 64 KiB.
 
 The exit code is 1 if too few puzzles were found or no drop clears anything, 2 for a bad option, script or board or a swap that can't be made, and 3 if output was lost. If the reader goes away, as with `| head`, it ends quietly with 141.
+
+### Many flips
+These are the most flips that are usually found with the default `--beam` and `--tries`, an empty finish and no script:
+
+| Clears | 1 | 2 | 3 | 4 | 5 | 6 | 7 | 8 | 9 | 10 | 11 | 12 | 13 | 14 | 15 | 16 |
+|-|-|-|-|-|-|-|-|-|-|-|-|-|-|-|-|-|
+| Most flips | 0 | 1 | 2 | 3 | 3 | 4 | 4 | 5 | 5 | 6 | 6 | 7 | 7 | 7 | 8 | 8 |
+
+Each was found for all of 200 seeds, except in 12 clears (188), 15 clears (158) and 16 clears (193). One flip more was found only in 14 clears, for 12 seeds.
+
+Past these limits, a larger `--beam` or `--tries` can be of little use. Ask for fewer `--flips`, or place them with a script. For example, `--clears 9 --flips 6` isn't found, and this is found at once:
+
+    tmp/cascade compose --script P,P,P,X,P,X,P,P,X --flips 6 --seed 1
 
 ## Scripts
 A script lists the clears in the order that they happen, with commas between them and no spaces. This one asks for five green gems, then a flip, and then a red and a yellow group together:

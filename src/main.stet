@@ -159,6 +159,17 @@ fn pick_seed() -> u64 {
   seed
 }
 
+// Says what might help when too few puzzles were found.
+fn advice(request: Request) -> Text {
+  goal = request.goal
+  var text = "a larger --beam or --tries may find more"
+  if request.script is none and goal.flips is some(flips) and 2 * flips > goal.clears {
+    text.add(", but so many flips are hard to find: try fewer --flips, or place them with --script")
+  }
+
+  text
+}
+
 fn compose(options: Compose, ink: Ink) {
   // No puzzle is shown that isn't what the command line asked for.
   claim before report.describe(_, shown, _) {
@@ -228,9 +239,7 @@ fn compose(options: Compose, ink: Ink) {
   if must_wait { print(unprinted) }
   io.print_error("Checked {composer.candidates.with_commas()} candidates with --seed {seed}.")
   if found < options.count {
-    fail Failure.not_found(
-      "found {found} of {options.count} puzzles; a larger --beam or --tries may find more"
-    )
+    fail Failure.not_found("found {found} of {options.count} puzzles; {advice(request)}")
   }
 }
 
