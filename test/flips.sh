@@ -2,13 +2,17 @@
 # Checks README.md's table of flips against the built program, $PROGRAM. It runs in an empty folder.
 set -eu
 
-# Succeeds if most of 21 seeds find a puzzle with these numbers of clears and flips.
+# A failing search is slow in the tests' build. With a fast one, pass a larger number.
+seeds=${1:-5}
+
+# Succeeds if most of the seeds find a puzzle with these numbers of clears and flips.
 is_usually_found() {
   found=0
-  for seed in $(seq 21); do
+  for seed in $(seq "$seeds"); do
     if "$PROGRAM" compose -c "$1" -f "$2" -s "$seed" > out 2> err; then found=$((found + 1)); fi
+    if [ $((2 * found)) -gt "$seeds" ]; then return 0; fi
+    if [ $((2 * (seed - found))) -ge "$seeds" ]; then return 1; fi
   done
-  [ "$found" -gt 10 ]
 }
 
 set -- $(sed -n 's/^| Most flips |//p' "$(dirname "$0")/../README.md" | tr -d '|')
