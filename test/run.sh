@@ -25,12 +25,17 @@ expect_text out '3 clears, 1 flip, one answer'
 expect_exit 2 "$PROGRAM" solve missing
 expect_text err 'no such file or folder'
 
-expect_exit 0 "$PROGRAM" --help
-expect_text out usage
+for command in --help -h help 'compose --help' 'solve --help' 'help solve'; do
+  expect_exit 0 "$PROGRAM" $command
+  expect_text out usage
+  test ! -s err
+done
 
 # Output that's lost is never a success. Not every system has a device that's always full.
 if [ -c /dev/full ]; then
-  for command in 'solve board' 'compose --clears 3 --seed 1'; do
+  for command in 'solve board' 'compose --clears 3 --seed 1' \
+    --help -h help 'compose --help' 'solve --help' 'help solve'
+  do
     expect_exit 3 sh -c '"$PROGRAM" $1 > /dev/full' sh "$command"
     expect_text err 'the output is incomplete'
   done
