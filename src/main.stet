@@ -18,6 +18,12 @@ claim before io.Reader.read_all(_, max_bytes) { max_bytes <= 1_000_000 }
 claim never uses files except [io.reader_or_stdin, io.Reader.read_all]
 claim never uses Stdin except [io.reader_or_stdin, io.Reader.read_all]
 
+// All output goes through `print`, which fails if any is lost. std/cli can print help by itself, so
+// it's never asked to.
+claim never uses Stdout except [print, cli.read, cli.report]
+claim before cli.read(prints_help: prints) { not prints }
+claim before cli.report(stop) { stop.reason is not :help }
+
 // Composes chain reactions for a falling-gem puzzle.
 data Options {
   color: When = :auto,  // when to draw gems in color
@@ -269,6 +275,8 @@ fn report_error(exit_code: u8, message: Str) -> u8 {
 }
 
 fn main() -> u8 {
+  claim (result == 3) == (io.with_stdout failed)
+
   options = cli.read<Options>("cascade", reject_repeats: true) catch e { return cli.report(e) }
   run(options) catch failure {
     return match failure {
