@@ -68,7 +68,7 @@ R R G B R R G R     R R G B R R G R     . . . . . . . .     R R G B R R * R
 
 A BOARD is a file, or `-` for standard input, with eight rows of eight cells: `R`, `Y`, `G`, `B`, `P` or `.`. You can paste one that was printed. Gravity pulls down, unless there's a line of `=` above the rows. Nothing on it may be about to clear or fall, and its text can be at most 64 KiB.
 
-The exit code is 1 if too few puzzles were found or no drop clears anything, 2 for a bad option, script or board or a swap that can't be made, and 3 if output was lost. If the reader goes away, as with `| head`, it ends quietly with 141.
+The exit code is 1 if too few puzzles were found or no drop clears anything, 2 for a bad option, script or board or a swap that can't be made, and 3 if output was lost, including help. If the reader goes away, as with `| head`, it ends quietly with 141.
 
 ### Many flips
 These are the most flips that are usually found with the default `--beam` and `--tries`, an empty finish and no script:

@@ -274,17 +274,23 @@ fn report_error(exit_code: u8, message: Str) -> u8 {
   io.report(exit_code, "cascade: {system.unquoted_line(message)}")
 }
 
+fn report_failure(failure: Failure) -> u8 {
+  match failure {
+    :not_found(message) => report_error(1, message)
+    :bad_input(message) => report_error(2, message)
+    :write_failed(message) => report_error(3, message)
+  }
+}
+
 fn main() -> u8 {
   claim (result == 3) == (io.with_stdout failed)
 
-  options = cli.read<Options>("cascade", reject_repeats: true) catch e { return cli.report(e) }
-  run(options) catch failure {
-    return match failure {
-      :not_found(message) => report_error(1, message)
-      :bad_input(message) => report_error(2, message)
-      :write_failed(message) => report_error(3, message)
-    }
+  options = cli.read<Options>("cascade", reject_repeats: true, prints_help: false) catch e {
+    if e.reason is not :help { return cli.report(e) }
+    print(e.help.map(line => "{line}\n").join("")) catch failure { return report_failure(failure) }
+    return 0
   }
 
+  run(options) catch failure { return report_failure(failure) }
   0
 }

@@ -275,8 +275,9 @@ test "a damaged board is solved or refused" (position: u8, new_byte: u8?) with s
 }
 
 test "a reader that goes away ends the tool with 141" with scenarios {
+  command = each("solve three", "--help")
   with_tool(() => {
-    process = start_command("solve three")
+    process = start_command(command)
     process.close_output()
     expect process.wait_for_exit(1m) == 141
   })
