@@ -201,8 +201,11 @@ They cover a puzzle up to the point where it's turned into text. Reading your op
 **Proved** of `--swap`:
 - A swapped puzzle starts from the composed board, with the pair's two colors exchanged and nothing else changed. They're exchanged in its trigger too, which stays in its column.
 - Without `--swap`, the composed puzzle is left as it is.
+- If the finish or a step rules out a swap before the search, it would have been refused for every puzzle that could be found.
 
-That a seed composes the same puzzles with and without `--swap` is only tested.
+It's only tested that a seed composes the same puzzles with and without `--swap`, and that every swap of those two kinds is refused before the search.
+
+**Proved** of output: a run ends with 3 exactly when writing a puzzle or the help has failed, unless a crash, a signal or a reader that goes away ends it first.
 
 **Proved** of single parts of the search:
 - The part that hands out a run's puzzles never gives the same starting board twice.
@@ -223,8 +226,9 @@ It's proved that `compose` shows no puzzle, swapped or not, that would fail eith
 
 **Only tested:**
 - That the printed text is true, with its captions, its "Also an answer" lines and its counts of other drops. src/plain_reader.tests reads it as a player would, and replays it in a second, cell-by-cell version of the game, in src/plain.tests.
-- That options, scripts and boards are read correctly and refused when they should be, that a run that's cut short has given its seed, and the exit codes. Of reading, it's only proved that each read has a size limit, and that a pair that's accepted has the colors of its two letters.
+- That options, scripts and boards are read correctly and refused when they should be, that a run that's cut short has given its seed, and the other exit codes. Of reading, it's only proved that each read has a size limit, and that a pair that's accepted has the colors of its two letters.
 - That a swap is refused only when it has to be, and that nothing is printed then.
 - That the 19 shapes are all that there are, that the search's other shortcuts (costs, forecasts, the queue and the beam) lose no candidate, and that the best puzzle is the one picked. They're compared with a search that plays every candidate forward, in src/plain_search.tests, and test/seeds.sh pins what some full-size runs print.
 - That a script's search can reach every shape and every way for groups to rest on each other. On crowded boards, it's compared with one that tries every place, in src/plain_rewind.tests.
 - That searches succeed, and that a seed gives the same puzzles on any number of cores.
+- The advice when too few puzzles are found, and the table of flips, which test/flips.sh measures again on a few seeds.

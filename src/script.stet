@@ -50,13 +50,13 @@ pub spec fn Script.describes(self, puzzle: Puzzle) -> Bool {
     and every at in 0..@steps.size { @steps[at].describes(landed.after(at)) }
 }
 
-spec fn Step.describes(self, board: Board) -> Bool {
+pub spec fn Step.describes(self, board: Board) -> Bool {
   opaque
   any found: List<Group> { groups.are_all_on(board, found) and @pairs_off(found) }
 }
 
 // Says that each of the step's groups has a partner of its own, and that none is left over.
-spec fn Step.pairs_off(self, found: [Group]) -> Bool {
+pub spec fn Step.pairs_off(self, found: [Group]) -> Bool {
   found.size == @groups.size and any partner: [Int; 3] {
     every at in 0..found.size {
       0 <= partner[at] < found.size

@@ -1,11 +1,12 @@
 // Exchanges two colors in a composed puzzle.
-part proofs/exchanging
+part proofs/exchanging, proofs/obstacles
 
 import ./board { Board, Cascade, Drop, Gem, Spot, flip_gem }
 import ./columns { Cells }
 import ./composer { Request }
+import ./groups { Group }
 import ./puzzle { Puzzle, Trial }
-import ./script { Step }
+import ./script { GroupSize, Script, Step }
 
 pub data Swap { first: Gem, second: Gem } where first != second
 
@@ -52,6 +53,11 @@ pub table Refusal | message: Str {
   breaks_script   | "the colors that clear would no longer match --script"
 }
 
+spec fn is_composed_for(puzzle: Puzzle, request: Request) -> Bool {
+  composer.is_as_asked(puzzle, request.goal)
+    and if request.script is some(script) { script.describes(puzzle) }
+}
+
 // The new board is played afresh, since the game doesn't treat purple like the other colors. This
 // fails if it plays differently, or if it's no longer what was asked for.
 pub fn Swap.of_puzzle(self, original: Puzzle, request: Request) -> Puzzle {
@@ -59,6 +65,9 @@ pub fn Swap.of_puzzle(self, original: Puzzle, request: Request) -> Puzzle {
   claim if succeeds { result.has_one_answer() == original.has_one_answer() }
   claim if succeeds { composer.is_as_asked(result, request.goal) }
   claim if succeeds and request.script is some(script) { script.describes(result) }
+
+  // A swap that's refused before the search would have been refused for any puzzle that it found.
+  claim if is_composed_for(original, request) and @obstacle(request) is not none { fails }
 
   swapped = Puzzle.of(@of_board(original.start), @of_drop(original.trigger))
     else panic("a swap changes no group before the first flip")
@@ -69,12 +78,28 @@ pub fn Swap.of_puzzle(self, original: Puzzle, request: Request) -> Puzzle {
     fail Refusal.breaks_script
   }
 
+  proof {
+    empty_board_is_kept(self, request.goal.finish)
+    if request.script is some(script) and script.describes(original) {
+      steps_are_kept(self, script, original, swapped)
+    }
+  }
+
   swapped
 }
 
 fn Swap.keeps_cascade(self, original: Puzzle, swapped: Puzzle) -> Bool {
+  claim if result {
+    @exchanges_after(original.landed(), swapped.landed(), original.cascade.clears)
+  }
+
+  claim if result { swapped.cascade.finish == @of_board(original.cascade.finish) }
+
   var board = original.landed(), recolored = swapped.landed()
-  for _ in 0..original.cascade.clears {
+  for done in 0..original.cascade.clears {
+    invariant board == original.landed().after(done) and recolored == swapped.landed().after(done)
+    invariant @exchanges_after(original.landed(), swapped.landed(), done)
+
     board = board.cleared(board.groups())
     recolored = recolored.cleared(recolored.groups())
     if recolored != @of_board(board) { return false }
