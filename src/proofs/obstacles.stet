@@ -14,8 +14,8 @@ proof fn empty_board_is_kept(pair: Swap, finish: Board) {
     finish.ones == 0 and finish.twos == 0 and finish.fours == 0
   } by bits
 
-  prove if finish.occupied() == 0 { finish.cells_of(pair.first) == 0 } by { cases pair.first }
-  prove if finish.occupied() == 0 { finish.cells_of(pair.second) == 0 } by { cases pair.second }
+  prove if finish.occupied() == 0 { finish.cells_of(pair.first) == 0 }
+  prove if finish.occupied() == 0 { finish.cells_of(pair.second) == 0 }
 }
 
 spec fn tally(found: [Group], gem: Gem, size: Int) -> Int {
@@ -27,9 +27,7 @@ proof fn step_bounds_tally(step: Step, found: List<Group>, gem: Gem, size: Group
 
   require step.pairs_off(found)
 
-  claim named <= tally(found, gem, size) <= named + step.count_of(none, size) by {
-    cases found.size
-  }
+  claim named <= tally(found, gem, size) <= named + step.count_of(none, size)
 }
 
 // Says that each group has a twin of its own, in the same cells and the exchanged color.
@@ -53,7 +51,6 @@ proof fn groups_have_twins(
 
   claim pair.has_twins(found, twins)
 
-  prove groups.are_linked_alike(before, after)
   prove every at in 0..found.size {
     twins.has(Group { gem: pair.of_gem(found[at].gem), cells: found[at].cells })
   } by {
@@ -76,7 +73,7 @@ proof fn tally_is_exchanged(
 ) {
   require pair.has_twins(found, twins), found.size == twins.size <= 3
 
-  claim tally(found, gem, size) <= tally(twins, pair.of_gem(gem), size) by { cases found.size }
+  claim tally(found, gem, size) <= tally(twins, pair.of_gem(gem), size)
 }
 
 proof fn groups_have_gems(step: Step, found: List<Group>) {
@@ -84,7 +81,7 @@ proof fn groups_have_gems(step: Step, found: List<Group>) {
 
   claim every group in found { group.cells != 0 }
 
-  prove every group in found { group.cells.count_ones() >= 4 } by { cases found.size }
+  prove every group in found { group.cells.count_ones() >= 4 }
 }
 
 proof fn twins_keep_step(pair: Swap, step: Step, found: List<Group>, twins: List<Group>) {
@@ -92,6 +89,8 @@ proof fn twins_keep_step(pair: Swap, step: Step, found: List<Group>, twins: List
 
   claim pair.may_keep(step)
 
+  // The groups that the step names in one color have twins in the other, and each twin is either
+  // named too or takes an X.
   prove every size: GroupSize {
     (step.count_of(pair.first, size) - step.count_of(pair.second, size)).abs()
       <= step.count_of(none, size)
@@ -134,9 +133,6 @@ proof fn landing_is_exchanged(pair: Swap, original: Puzzle, swapped: Puzzle) {
   prove every spot: Spot {
     original.start.is_landing(spot) == swapped.start.is_landing(spot)
   }
-
-  prove original.start.drops_to(original.trigger, original.landed())
-  prove swapped.start.drops_to(swapped.trigger, swapped.landed())
 }
 
 proof fn steps_are_kept(pair: Swap, written: Script, original: Puzzle, swapped: Puzzle) {

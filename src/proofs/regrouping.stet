@@ -54,11 +54,7 @@ pub proof fn has_twin(one: Board, other: Board, found: [Group], twins: [Group], 
     twin.cells == group.cells and twin.gem.code == other.code_at(spot)
   }
 
-  prove found.count(it => spot.is_in(it.cells)) >= 1
-  prove one.is_in_group(spot)
   prove other.is_in_group(spot)
-  prove twins.count(it => spot.is_in(it.cells)) == 1
-  prove are_linked_alike(other, one)
   if twins.first_where(it => spot.is_in(it.cells)) is some(twin) {
     group_is_inside(one, other, group, twin, spot)
     group_is_inside(other, one, twin, group, spot)
