@@ -1,8 +1,7 @@
 # Notes
 
 ## Open questions
-- Is it right to refuse most swaps with purple? Only purple flips gravity, so the exchanged board usually plays differently, and the exchanged frames or answers would break rules 2 to 4. Such a swap is made only if the cascade and the other answers stay the same.
-- Should `--swap` also recolor `--script` and `--finish`? Today they describe the puzzle that's printed, by rules 5 and 7, so `--script R,Y --swap RG` is refused, and so is a swap of a color that's in the finish. Allowing those means rewording both rules.
+None.
 
 ## Rules that must always hold
 1. Nothing on a starting board clears or falls before my move.
@@ -21,7 +20,7 @@
 14. A swap is refused before the search only if it would be refused for every puzzle that could be found.
 
 ## Other rules
-The owner has settled these nine readings of SPEC.md.
+The owner has settled these readings of SPEC.md and the tickets.
 - A clear reverses gravity if a purple group vanishes in it.
 - The board is 8 by 8, and a group is four or more gems of one color that touch side to side. So the longest possible cascade has 16 clears.
 - A legal drop is one gem of any of the five colors, in any column that isn't full. The player chooses both.
@@ -31,6 +30,9 @@ The owner has settled these nine readings of SPEC.md.
 - Mirrored and recolored boards are different puzzles. A run only leaves out exact repeats.
 - I'm never told that no such puzzle exists, only that none was found, and that a larger `--beam` or `--tries` may help. If there's no script and `--flips` is more than half of the clears, I'm also told that so many are hard to find, and to ask for fewer or place them with `--script`.
 - `--beam` has no upper limit, so a huge one can use up the memory.
+- A swap with purple that changes the play is refused, and refuses the whole run. So a run that's stopped may lose the puzzles that it's holding.
+- `--script` and `--finish` describe the puzzle that's printed, and `--swap` doesn't recolor them.
+- A crowded script may go unfound.
 
 The program also keeps to these.
 - Without a script, every clear in a composed puzzle is one group of exactly four gems. `solve` handles larger groups, and several at once.
@@ -48,3 +50,5 @@ The program also keeps to these.
 - If a script has several faults, I'm told of one. Its spelling and its first step are checked before the finish is read.
 - A swap's refusal before the search takes no account of flips. So `--script X,X --flips 1 --swap RP` is searched for, and a run that finds no puzzle ends with exit code 1.
 - If a swap can't be made for several reasons, I'm told of one: the finish, or else the first step that rules it out, or else the first puzzle that does. A fault in the script, the finish, `--clears` or `--flips` comes before those.
+- `--unique` may be repeated. `--color` may not, even once on each side of the command.
+- Nothing after `--help` is read, so an option that's repeated there isn't refused.
