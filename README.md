@@ -84,7 +84,7 @@ Past these limits, a larger `--beam` or `--tries` can be of little use. Ask for 
     tmp/cascade compose --script P,P,P,X,P,X,P,P,X --flips 6 --seed 1
 
 ## Scripts
-A script lists the clears in the order that they happen, with commas between them and no spaces. This one asks for five green gems, then a flip, and then a red and a yellow group together:
+Without a script, every clear in a composed puzzle is one group of exactly four gems. A script lists the clears in the order that they happen, with commas between them and no spaces. This one asks for five green gems, then a flip, and then a red and a yellow group together:
 
     tmp/cascade compose --script G5,P,R+Y --seed 1
 
@@ -133,7 +133,7 @@ Doubles and triples in only two or three colors are hard too, and so is a finish
 
 A PAIR is two different color letters, in capitals and in either order. Neither has to be on the board. They're exchanged on the board and in the trigger, the frames, their captions and the other answers. The trigger stays in its column, and whatever is listed by color is in the usual order of the new colors. `solve` doesn't take `--swap`.
 
-Without `--script` or `--finish`, any two of red, yellow, green and blue can be swapped. But a swapped puzzle still has to be true, and to be the one that you asked for. So a swap is refused, with exit code 2, if it would do one of these:
+Without `--script` or `--finish`, any two of red, yellow, green and blue can be swapped. But a swapped puzzle still has to be true, and to be the one that you asked for: `--script` and `--finish` describe the puzzle that's printed, and aren't recolored. So a swap is refused, with exit code 2, if it would do one of these:
 
 | It would | Refused | Allowed |
 |-|-|-|
@@ -145,7 +145,7 @@ Two kinds are refused before any search, since no puzzle could survive them:
 - The finish has a gem of either color.
 - The script has a step that no clear could match both before and after the swap, going only by colors and sizes, whatever colors its `X`s take. With `--swap RG`, that's so of `R`, `R+Y` and `R5+X`, and not of `X`, `R+G` or `R+X`.
 
-Every other swap is judged on the puzzles that are found. If it's refused for any of a run's puzzles, none of them is printed. So with purple, or with a step that has both an `X` and one of the two colors, the puzzles are kept in memory until the last has been found.
+Every other swap is judged on the puzzles that are found. If it's refused for any of a run's puzzles, none of them is printed. So with purple, or with a step that has both an `X` and one of the two colors, the puzzles are kept in memory until the last has been found, and a run that's stopped loses them.
 
 ## How it works
 | In src/ | What it has |
@@ -177,7 +177,7 @@ These are the times and peak memory on four cores, with the output going to a fi
 | `-c 10 -n 100 --finish boards/finish.txt` | 0.19 s | 0.46 s | 5 MB |
 | `-c 14 -f 7 --beam 200000` | 0.23 s | 0.60 s | 14 MB |
 
-A beam of a million takes 1.3 s and 90 MB for 12 clears, or 16 s and 350 MB for the script `R,Y,G,P,B5,R+Y,P6,G,B8`. Both grow in step with `--beam`, which has no upper limit.
+A beam of a million takes 1.3 s and 90 MB for 12 clears, or 16 s and 350 MB for the script `R,Y,G,P,B5,R+Y,P6,G,B8`. Both grow in step with `--beam`, which has no upper limit, so a huge one can use up the memory.
 
 ## How sure it is
 The proofs rest on src/rules.stet, which words the game one cell at a time and calls none of the code that plays it.
