@@ -3,13 +3,24 @@ import server/scenarios { CommandResult, run_command, start_command }
 import ./board { Gem }
 import ./plain_reader
 
-const three: [u8] = embed "../boards/three.txt"
-const three_solved: [u8] = embed "../test/three.out"
+const three: Str = embed "../boards/three.txt"
 const empty_row = "........\n"
 
+// The machine has one file, which is the board named three.
 fn with_tool(scene: fn()) {
-  scenarios.run(main, autostart: false, files: [("three", three.utf8_lossy())], scene)
+  scenarios.run(main, autostart: false, files: [("three", three)], scene)
 }
+
+const samples = embed "../test/samples/"
+
+// Returns a board or an expected output, by its path in test/samples/.
+fn sample(path: Str) -> Text {
+  (_, contents) = samples.first_where(((name, _)) => name == path) else panic("it's embedded")
+  contents.utf8_lossy()
+}
+
+// Cuts what compose printed into a report for each puzzle, which begins with its number.
+fn reports_in(printed: Str) -> List<Str> { copy printed.split_text("Puzzle ").list()[1..] }
 
 fn refusal(exit_code: Int, message: Str) -> CommandResult {
   CommandResult { exit_code, stderr: "cascade: {message}\n" }
@@ -22,9 +33,10 @@ test "compose prints puzzles, and solve agrees about the board that's printed" w
     expect composed.stdout.starts_with("Puzzle 1: 6 clears, ")
     expect composed.stdout.count(", one answer\n") == 2
 
-    (_, some(second)) = composed.stdout.cut_text("\n\nPuzzle 2") else panic("there are two")
+    [first, second] = reports_in(composed.stdout) else panic("there are two")
+    expect first.ends_with("\n\n") and second.starts_with("2: ")
     solved = run_command("solve -", input: second.lines()[2..13].join("\n"))
-    expect solved == CommandResult { stdout: "Longest cascade{second}" }
+    expect solved == CommandResult { stdout: "Longest cascade{second.trim_prefix("2")}" }
   })
 }
 
@@ -36,9 +48,9 @@ test "all that compose prints is true, and is what was asked for" (
   with_tool(() => {
     options = "-c {clears} -n 2 --beam 30 -s {seed}{if is_unique { " --unique" } else { "" }}"
     result = run_command("compose {options}")
-    reports = result.stdout.split_text("Puzzle ").list()
-    expect result.exit_code == if reports.size == 3 { 0 } else { 1 }
-    for text in reports[1..] {
+    reports = reports_in(result.stdout)
+    expect result.exit_code == if reports.size == 2 { 0 } else { 1 }
+    for text in reports {
       plain_reader.expect_true(text)
       expect text.contains(": {clears} clear")
       expect text.contains(", one answer\n") or not is_unique
@@ -122,7 +134,7 @@ test "compose takes a number of flips and a finish" with scenarios {
   with_tool(() => {
     result = run_command("compose -c 3 --flips 1 --finish three --beam 10 --seed 1")
     expect result.exit_code == 0 and result.stdout.starts_with("Puzzle 1: 3 clears, 1 flip, ")
-    expect result.stdout.lines().last_items(10)[..8] == three.utf8_lossy().lines()
+    expect result.stdout.lines().last_items(10)[..8] == three.lines()
   })
 }
 
@@ -195,7 +207,7 @@ test "--color is given only once, on either side of either command" with scenari
 
 test "solve shows the longest cascade, from a file or standard input" with scenarios {
   with_tool(() => {
-    solved = CommandResult { stdout: three_solved.utf8_lossy() }
+    solved = CommandResult { stdout: sample("solved/three.out") }
     expect run_command("solve three") == solved
     expect run_command("solve -", input: three) == solved
   })
@@ -208,7 +220,7 @@ test "color adds escapes, and changes nothing else" with scenarios {
 
     pieces = colored.split(0x1b).list()
     stripped = "{pieces[0]}{pieces[1..].filter_map(piece => piece.cut('m').1).join("")}"
-    expect stripped == three_solved.utf8_lossy()
+    expect stripped == sample("solved/three.out")
     expect run_command("solve three --color off").stdout == stripped
   })
 }
@@ -251,7 +263,7 @@ test "a board that never ends is refused" with scenarios {
 }
 
 test "a board can have 64 KiB, and no more" with scenarios {
-  padded = three.utf8_lossy().pad_end(65_536)
+  padded = three.pad_end(65_536)
   with_tool(() => {
     expect run_command("solve -", input: padded) == run_command("solve three")
     expect run_command("solve -", input: "{padded} ")
@@ -260,7 +272,7 @@ test "a board can have 64 KiB, and no more" with scenarios {
 }
 
 test "a damaged board is solved or refused" (position: u8, new_byte: u8?) with scenarios {
-  var input = copy three
+  var input = copy three.bytes
   index = Int(position) % input.size
   if new_byte is some(byte) { input[index] = byte } else { input.truncate(index) }
   with_tool(() => {
@@ -284,12 +296,6 @@ test "a reader that goes away ends the tool with 141" with scenarios {
 }
 
 // Each finish leaves room for just one puzzle, so what's printed is exact.
-const scripted = embed "../test/scripted/"
-
-fn scripted_file(name: Str) -> Text {
-  (scripted.first_where(it => it.0 == name) else panic("it's embedded")).1.utf8_lossy()
-}
-
 test "a script finds the only puzzle that there is" with scenarios {
   (name, options, exit_code) = each(
     ("six", "B6", 0),
@@ -299,9 +305,9 @@ test "a script finds the only puzzle that there is" with scenarios {
   )
 
   with_tool(() => {
-    finish = scripted_file("{name}.txt")
+    finish = sample("scripted/{name}.txt")
     result = run_command("compose --script {options} --finish - --seed 1", input: finish)
-    expect result.exit_code == exit_code and result.stdout == scripted_file("{name}.out")
+    expect result.exit_code == exit_code and result.stdout == sample("scripted/{name}.out")
     expect result.stderr.contains("found 1 of 2 puzzles") == (exit_code == 1)
   })
 }
@@ -310,9 +316,9 @@ test "all that's printed of a scripted puzzle is true, and follows the script" w
   (text, flips) = each(("X,P,X,X", 1), ("X,P+P,R,X", 1), ("R5,X,G+G,B8", 1), ("X6,Y,X+R,X", 2))
   with_tool(() => {
     result = run_command("compose --script {text} -f {flips} -n 3 --unique --beam 100 -s 1")
-    reports = result.stdout.split_text("Puzzle ").list()
-    expect result.exit_code == 0 and reports.size == 4
-    for printed in reports[1..] {
+    reports = reports_in(result.stdout)
+    expect result.exit_code == 0 and reports.size == 3
+    for printed in reports {
       plain_reader.expect_true(printed, script: text)
       expect printed.contains(": 4 clears, {flips} flip") and printed.contains(", one answer\n")
     }
@@ -365,8 +371,6 @@ test "a script that no puzzle follows is searched for, and not found" with scena
   })
 }
 
-const swapped_outputs = embed "../test/swapped/"
-
 test "a swap exchanges two colors in all that's printed" with scenarios {
   (name, options) = each(
     ("three", "--clears 3 --flips 0 --seed 8 --swap RG"),
@@ -378,10 +382,9 @@ test "a swap exchanges two colors in all that's printed" with scenarios {
     ("red_and_any", "--seed 8 --script Y,R+X --swap RG"),
   )
 
-  expected = swapped_outputs.first_where(it => it.0 == "{name}.out") else panic("it's embedded")
   with_tool(() => {
     result = run_command("compose {options}", input: "{empty_row.repeat(7)}YYYGGGYY\n")
-    expect result.exit_code == 0 and result.stdout == expected.1.utf8_lossy()
+    expect result.exit_code == 0 and result.stdout == sample("swapped/{name}.out")
   })
 }
 
@@ -401,15 +404,15 @@ test "a swap prints the retyped puzzles if they're all true, and is otherwise re
     command = "compose --script {steps} -n 2 --beam 10 -s {seed}"
     usual = run_command(command)
     result = run_command("{command} --swap {pair.first.letter}{pair.second.letter}")
-    reports = usual.stdout.split_text("Puzzle ").list()
-    swappable = reports[1..].count(it => plain_reader.can_swap(it, pair.first, pair.second, steps))
+    reports = reports_in(usual.stdout)
+    swappable = reports.count(it => plain_reader.can_swap(it, pair.first, pair.second, steps))
     if unswappable_step(steps, pair) is some(number) {
       expect result == step_refusal(number) and swappable == 0
-    } else if swappable == reports.size - 1 {
+    } else if swappable == reports.size {
       expect result.exit_code == usual.exit_code and result.stderr == usual.stderr
-      swapped = result.stdout.split_text("Puzzle ").list()
+      swapped = reports_in(result.stdout)
       expect swapped.size == reports.size
-      for at in 1..reports.size {
+      for at in 0..reports.size {
         plain_reader.expect_true(swapped[at], script: steps)
         plain_reader.expect_swapped(reports[at], swapped[at], pair.first, pair.second)
       }
