@@ -1,6 +1,6 @@
 // What compose prints, and the goals that it refuses, with no script or swap.
 import server/scenarios { CommandResult, run_command }
-import ../main { empty_row, refusal, reports_in, three, with_tool }
+import ../main { empty_row, refusal, reports_in, sample, three, with_tool }
 import ../plain_reader
 import ../search { Clears }
 
@@ -51,6 +51,16 @@ test "compose takes a number of flips and a finish" with scenarios {
     result = run_command("compose -c 3 --flips 1 --finish three --beam 10 --seed 1")
     expect result.exit_code == 0 and result.stdout.starts_with("Puzzle 1: 3 clears, 1 flip, ")
     expect result.stdout.lines().last_items(10)[..8] == three.lines()
+  })
+}
+
+test "a finish may rest on the ceiling, where it takes up as much room" with scenarios {
+  finish = sample("composed/upward.txt")
+  with_tool(() => {
+    result = run_command("compose --clears 5 --flips 1 --finish - --unique --seed 3", input: finish)
+    expect result.exit_code == 0 and result.stdout == sample("composed/upward.out")
+    expect run_command("compose --clears 15 --finish - --seed 1", input: finish)
+      == refusal(2, "the finish leaves room for 14 clears")
   })
 }
 

@@ -20,6 +20,20 @@ test "a script finds the only puzzle that there is" with scenarios {
   })
 }
 
+test "a script and a seed keep giving the same puzzles" with scenarios {
+  set_time_limit(120s)
+
+  (name, options) = each(
+    ("showpiece", "R,Y,G,P,B5,R+Y,P6,G,B8 --seed 1"),
+    ("two_puzzles", "X5,X,G,X+X,X,B6 --flips 2 --count 2 --unique --seed 2"),
+  )
+
+  with_tool(() => {
+    result = run_command("compose --script {options}")
+    expect result.exit_code == 0 and result.stdout == sample("scripted/{name}.out")
+  })
+}
+
 test "all that's printed of a scripted puzzle is true, and follows the script" with scenarios {
   (text, flips) = each(("X,P,X,X", 1), ("X,P+P,R,X", 1), ("R5,X,G+G,B8", 1), ("X6,Y,X+R,X", 2))
   with_tool(() => {

@@ -1,5 +1,5 @@
 // What solve prints, and how either command reads a board.
-import server/scenarios { CommandResult, run_command, start_command }
+import server/scenarios { CommandResult, run_command, start_command, write_file }
 import ../main { empty_row, refusal, sample, three, with_tool }
 import ../plain_reader
 
@@ -8,6 +8,16 @@ test "solve shows the longest cascade, from a file or standard input" with scena
     solved = CommandResult { stdout: sample("solved/three.out") }
     expect run_command("solve three") == solved
     expect run_command("solve -", input: three) == solved
+  })
+}
+
+test "solve follows gravity upward, and lists the drops that tie" with scenarios {
+  name = each("upward", "ties")
+  with_tool(() => {
+    solved = CommandResult { stdout: sample("solved/{name}.out") }
+    write_file("board.txt", sample("solved/{name}.txt"))
+    expect run_command("solve board.txt") == solved
+    expect run_command("solve -", input: sample("solved/{name}.txt")) == solved
   })
 }
 
@@ -20,7 +30,11 @@ test "solve says what's wrong with a board" with scenarios {
       == refusal(2, "the board has a group that would clear")
     expect run_command("solve -", input: "R.......\n{empty_row.repeat(7)}")
       == refusal(2, "the board has a gem that would fall")
+    expect run_command("solve -", input: "{empty_row.repeat(6)}.......G\nRRR.....\n")
+      == refusal(2, "the board has a gem that would fall")
     expect run_command("solve -", input: empty_row.repeat(8))
+      == refusal(1, "no drop clears anything")
+    expect run_command("solve -", input: "{empty_row.repeat(7)}RR..GG.B\n")
       == refusal(1, "no drop clears anything")
   })
 }
