@@ -1,6 +1,7 @@
 import random
 import ./plain { Grid }
 import ./plain_search
+import ./script
 import ./search { Clears }
 
 fn small_request(goal: Goal) -> Request {
@@ -96,12 +97,10 @@ test "searches that run side by side give the same puzzles, and never share a bo
 
 fn random_script(edit rng: random.Rng) -> Text {
   steps = List.filled_by(rng.between(1, 5), at => {
-    List.filled_by(if at == 0 { 1 } else { max(rng.between(-1, 3), 1) }, _ => {
-      "{Char("RYGBPXX"[rng.below(7)])}{max(rng.between(1, 8), 4)}"
-    })
+    script.random_step(edit rng, favors_small: true, is_first: at == 0)
   })
 
-  steps.map(groups => groups.join("+")).join(",")
+  steps.join(",")
 }
 
 test "a scripted puzzle is true in the plain version, and follows its script" (

@@ -1,9 +1,8 @@
 import ./plain
-
-fn step_of(text: Str) -> Step { script.read("X,{text}").steps[1] }
+import ./script
 
 test "a sample has every layout that fits, or says that it may not" (seed: u32, most: u16) {
-  (step, occupied) = (step_of("R+Y5"), plain.resting_grid(seed).board().occupied())
+  (step, occupied) = (script.step_of("R+Y5"), plain.resting_grid(seed).board().occupied())
   var expected = Set<(Int, Int, u64)>(), rng = random.new(seed)
   for first, four in footprints.of_size(4) {
     for second, five in footprints.of_size(5) {
@@ -29,7 +28,7 @@ test "a sample has every layout that fits, or says that it may not" (seed: u32, 
 
 test "groups that are far apart cost more than their skyline" {
   var rng = random.new(1)
-  step = step_of("R+Y")
+  step = script.step_of("R+Y")
   var sampler = Sampler.new(step, 0, edit rng), all = List<Layout>()
   sampler.draw(step, 10_000, layout => all.push(layout))
 

@@ -1,10 +1,11 @@
 import ./plain { Grid }
 import ./plain_rewind
+import ./script
 
 fn rewind_both_ways(later: Board, step: Str, quota: Int) -> List<Rewound> {
   var rng = random.new(1)
   [false, true]
-    .map(reverses => Clear.of(script.read("X,{step}").steps[1], reverses, false))
+    .map(reverses => Clear.of(script.step_of(step), reverses, false))
     .filter(clear => not clear.colorings.is_empty())
     .map(clear => clear.rewind(later, quota, edit rng))
 }
@@ -55,9 +56,7 @@ test "groups may reach around other gems, and hold each other up" {
 test "on any board, rewound steps play forward in the plain version" (seed: u32) {
   var later = plain.resting_grid(seed).board(), rng = random.new(seed)
   for _ in 0..3 {
-    step = List
-      .filled_by(rng.between(1, 3), _ => "{Char("RYGBPX"[rng.below(6)])}{rng.between(4, 8)}")
-      .join("+")
+    step = script.random_step(edit rng)
     earlier = rng.choice(boards_in(rewind_both_ways(later, step, 3)).keys()) else continue
     var grid = Grid.of(earlier)
     expect grid.shows(step) and columns.is_packed(earlier.occupied())

@@ -1,4 +1,27 @@
+import random
 import ./plain { Grid }
+
+// Reads a step by itself, such as "R5+X". As a whole script, one with several groups is refused.
+pub fn step_of(text: Str) -> Step { read_step(text, 1) }
+
+// Draws a step's text. Every step can come up, but a test that needs a whole script to be found
+// favors small ones.
+pub fn random_step(
+  edit rng: random.Rng,
+  favors_small: Bool = false,
+  is_first: Bool = false,
+) -> Text {
+  count = if is_first { 1 } else { random_between(edit rng, 1, 3, favors_small) }
+  written = List.filled_by(count, _ => {
+    "{Char("RYGBPXX"[rng.below(7)])}{random_between(edit rng, 4, 8, favors_small)}"
+  })
+
+  written.join("+")
+}
+
+fn random_between(edit rng: random.Rng, low: Int, high: Int, favors_low: Bool) -> Int {
+  if favors_low and rng.below(5) < 2 { low } else { rng.between(low, high) }
+}
 
 test "a script is read as its steps, and a group has four gems unless it says" {
   expect read("B8,R+X5+P4,Y6+G7").steps.map(step => step.groups.map(it => (it.gem, it.size)))
@@ -30,7 +53,7 @@ test "a script with one character changed is refused, or is read as it's written
 // Returns whether a board shows a step, and checks that the plain version agrees.
 fn is_shown(rows: Str, step: Str) -> Bool {
   board = plain.board_of(rows)
-  is_match = read("X,{step}").steps[1].matches(groups.list(board))
+  is_match = step_of(step).matches(groups.list(board))
   expect is_match == Grid.of(board).shows(step)
   is_match
 }

@@ -106,7 +106,7 @@ test "every step is ruled out just when no colors for its Xs would survive the s
 
   pair = read(each("RG", "BY", "PR"))
   for text in steps {
-    expect pair.may_keep(script.read("X,{text}").steps[1])
+    expect pair.may_keep(script.step_of(text))
       == plain_reader.can_swap_step(text, pair.first, pair.second)
   }
 }
