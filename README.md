@@ -156,7 +156,8 @@ Every other swap is judged on the puzzles that are found. If it's refused for an
 | undo.stet, queue.stet, candidate.stet, rows.stet | Undoing a clear on eight boards side by side, in vector lanes, and playing the chosen candidates forward |
 | costs.stet, forecast.stet | Which boards are promising, and a forecast of the beam's highest cost, which rules out most candidates before they're built |
 | round.stet, broods.stet, siblings.stet | Each board's best children, and the order that settles ties |
-| search.stet, beam.stet | The beam search, in shards. If a forecast was too low, it starts again, so that never changes a puzzle |
+| goals.stet, scatter.stet | What the two searches share: the goal, the boards that are found, the gems that could be the trigger, and a scattered order for sampling |
+| search.stet, beam.stet | The beam search without a script, in shards. If a forecast was too low, it starts again, so that never changes a puzzle |
 | script.stet, groups.stet | Reading a script, and checking a puzzle's groups against it |
 | footprints.stet, layouts.stet | The 3,783 shapes of four to eight gems, and the ways to share out the columns among a step's groups |
 | rewind.stet, script_search.stet | Undoing a step, and the beam search for a script. It tries a sample of each board's candidates, and more while the beam has room |

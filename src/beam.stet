@@ -6,6 +6,7 @@ import ./costs
 import ./forecast { Forecast, Quota, band_of }
 import ./round { Breeder, Node, Round }
 import ./rows { lane_count }
+import ./scatter
 
 // Nodes are kept in pages of one size, so that children can take over their parents' pages.
 const page_size = 64
@@ -127,7 +128,7 @@ fn deal(nodes: [Node], take pages: List<Page>) -> List<Page> {
   pages.truncate(count)
   pages.grow_to(count, [])
 
-  stride = scattering_stride(nodes.size)
+  stride = scatter.stride(nodes.size)
   var at = 0
   for index, edit page in pages {
     page.clear()
@@ -139,13 +140,6 @@ fn deal(nodes: [Node], take pages: List<Page>) -> List<Page> {
   }
 
   pages
-}
-
-// Returns a step of about the golden ratio of a ring, which comes to each place in it once.
-pub fn scattering_stride(size: Int) -> Int {
-  var stride = size * 618_034 / 1_000_000
-  while stride.gcd(size) != 1 { stride += 1 }
-  stride
 }
 
 // Returns how many of the children are in the beam, and the last of them if it's full. Returns none

@@ -2,11 +2,12 @@
 import parallel
 import random
 import ./board { Board }
+import ./goals { BeamWidth, Goal }
 import ./openings
 import ./puzzle { Puzzle }
 import ./script { Script }
 import ./script_search
-import ./search { BeamWidth, Company, Goal }
+import ./search { Company }
 
 pub type Tries = Int where it >= 1
 
@@ -107,7 +108,7 @@ fn attempt(request: Request, salt: u64, used_starts: Set<Board>, company: Compan
   found = if request.script is some(script) {
     script_search.find(script, request.goal, request.beam_width, salt)
   } else {
-    search.search(request.goal, request.beam_width, salt, company)
+    search.find(request.goal, request.beam_width, salt, company)
   }
 
   best = openings.best_puzzle(found.boards, request.goal, used_starts)

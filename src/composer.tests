@@ -1,8 +1,8 @@
 import random
+import ./goals { Clears }
 import ./plain { Grid }
 import ./plain_search
 import ./script
-import ./search { Clears }
 
 fn small_request(goal: Goal) -> Request {
   Request { goal, needs_one_answer: false, beam_width: 3, tries: 2 }

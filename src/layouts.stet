@@ -2,10 +2,10 @@
 // a layout can be priced before any shape is tried, and its groups can rest on each other in any
 // way.
 import random
-import ./beam
 import ./columns { Cells, ceiling, floor, side }
 import ./costs { step_cost }
 import ./footprints { Footprint }
+import ./scatter
 import ./script { Step, most_groups }
 
 pub data Layout {
@@ -39,7 +39,7 @@ pub fn Sampler.is_done(self) -> Bool { @tried == @count }
 
 // Tries up to `most` more layouts, and visits those that fit.
 pub inline fn Sampler.draw(edit self, step: Step, most: Int, visit: fn(Layout)) {
-  stride = beam.scattering_stride(@count)
+  stride = scatter.stride(@count)
   for _ in 0..min(most, @count - @tried) {
     @tried += 1
     @number = (@number + stride) % @count

@@ -7,10 +7,10 @@ import ./board { Board }
 import ./columns { side }
 import ./composer { Composer, Request, Tries }
 import ./drawing { Ink }
+import ./goals { BeamWidth, Clears, Flips, Goal }
 import ./puzzle { Puzzle }
 import ./report
 import ./script { Script }
-import ./search { BeamWidth, Clears, Flips, Goal }
 import ./swaps { Swap }
 
 // No input can fill the memory: there's one way to read it, and that stops within a megabyte.
@@ -132,7 +132,7 @@ fn scripted_goal(options: Compose, written: Script, finish: Board) -> Goal {
     )
   }
 
-  if written.steps[clears - 1].must_flip() and not search.may_flip_into(finish) {
+  if written.steps[clears - 1].must_flip() and not goals.may_flip_into(finish) {
     fail Failure.bad_input(
       "--script: step {clears}: the last step can't have P when the finish is empty"
     )

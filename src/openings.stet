@@ -3,9 +3,9 @@ part proofs/live_drops
 
 import ./board { Board, Drop, Gem, Gravity, Spot }
 import ./columns { Cells, Column, Level, floor, side }
+import ./goals { Goal }
 import ./puzzle { Puzzle }
 import ./rows { Boards, lane_count }
-import ./search { Goal }
 
 // One answer matters most, then having many drops that look promising but fall short, and then the
 // order of the boards. Returns none if every start has been used.
@@ -37,7 +37,7 @@ data Opening { board: Size, bit: u8, live_drops: i32 = 0 }
 fn liveliest_first(boards: [Board]) -> List<Opening> {
   var openings = List<Opening>()
   for index, board in boards {
-    columns.each_cell(search.triggers(board, board.groups()), cell => {
+    columns.each_cell(goals.triggers(board, board.groups()), cell => {
       openings.push(Opening { board: index, bit: u8(cell.trailing_zeros()) })
     })
   }

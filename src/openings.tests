@@ -1,5 +1,6 @@
 import ./plain
 import ./plain_search
+import ./search
 
 test "the live drops are those that clear something in the plain version" (
   seed: u32,
@@ -12,9 +13,9 @@ test "the live drops are those that clear something in the plain version" (
     == plain.all_drops().count(drop => grid.play(drop) is some(it) and it.clears > 0)
 }
 
-test "each pick is the plain version's, until none is left" (clears: search.Clears, salt: u64) {
+test "each pick is the plain version's, until none is left" (clears: goals.Clears, salt: u64) {
   goal = Goal { clears }
-  boards = search.search(goal, 8, salt).boards
+  boards = search.find(goal, 8, salt).boards
   var used = Set<Board>()
   loop {
     best = best_puzzle(boards, goal, used)

@@ -5,8 +5,8 @@ import ./board { Board, Drop, Gem, Gravity }
 import ./columns { Cells, Fall, ceiling, floor }
 import ./composer { Request }
 import ./costs { Noise }
+import ./goals { Found, Goal }
 import ./puzzle { Puzzle }
-import ./search { Found, Goal }
 
 pub data Placement { cells: Cells, fall: Fall, room: Cells }
 

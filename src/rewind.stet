@@ -6,9 +6,9 @@ import random
 import ./board { Board, Gem, flip_gem }
 import ./columns { Cells, Fall }
 import ./costs { step_cost }
+import ./goals
 import ./layouts { Layout }
 import ./script { Step, most_groups }
-import ./search
 
 // How much may be tried for each board of a quota. A layout that's hopeless takes only a small part
 // of the places.
@@ -156,7 +156,7 @@ fn Filler.color(edit self, clear: Clear, hole: Cells, edit rng: random.Rng) {
 
     @rewound.candidates += 1
     board = filled(opened, @placed, clear.colorings[at % count]) else continue
-    if clear.is_first and search.triggers(board, hole) == 0 { continue }
+    if clear.is_first and goals.triggers(board, hole) == 0 { continue }
     @keep(board, hole)
   }
 }

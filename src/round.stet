@@ -3,8 +3,8 @@ import ./board { Board }
 import ./broods
 import ./candidate { Candidate, base_of, cost_of, lane_of }
 import ./costs { Noise, step_cost }
+import ./goals { Goal }
 import ./rows { Boards, lane_count }
-import ./search { Goal }
 import ./siblings
 import ./undo { Terms, Undoer, barred }
 
@@ -56,13 +56,13 @@ fn Round.parent_of(self, child: Node) -> Node {
 pub type Breeder {
   round: Round,
   brood_size: Int,
-  pace_costs: [u32; search.max_clears + 1],
+  pace_costs: [u32; goals.max_clears + 1],
   undoer: Undoer = Undoer.new(),
   chosen: List<Candidate> = [],
 }
 
 pub inline fn Breeder.new(round: Round, brood_size: Int) -> Breeder {
-  var pace_costs = [u32(0); search.max_clears + 1]
+  var pace_costs = [u32(0); goals.max_clears + 1]
   for flips, edit cost in pace_costs { cost = round.pace_cost(flips) }
   Breeder { round, brood_size, pace_costs }
 }
@@ -82,7 +82,7 @@ pub simd fn Breeder.breed(
     board = Board { ones: parent.ones, twos: parent.twos, fours: parent.fours }
     later.set(lane, board)
     straight[lane] = @pace_costs[parent.flips]
-    if search.may_flip_into(board) { reversing[lane] = @pace_costs[parent.flips + 1] }
+    if goals.may_flip_into(board) { reversing[lane] = @pace_costs[parent.flips + 1] }
   }
 
   terms = Terms {

@@ -1,8 +1,8 @@
 // A script lists a cascade's clears in the order that they happen, as in "R,P5,Y+X".
 import ./board { Board, Gem, flip_gem }
+import ./goals
 import ./groups { Group }
 import ./puzzle { Puzzle }
-import ./search
 
 pub const smallest_group = 4
 pub const largest_group = 8
@@ -31,11 +31,7 @@ fn Step.may_flip(self) -> Bool { @must_flip() or @groups.any(wanted => wanted.ge
 
 // Returns the fewest and the most flips that the first `count` steps can have.
 pub fn Script.flip_range(self, count: Int, finish: Board) -> (Int, Int) {
-  allowed = if count == @steps.size and not search.may_flip_into(finish) {
-    count - 1
-  } else {
-    count
-  }
+  allowed = if count == @steps.size and not goals.may_flip_into(finish) { count - 1 } else { count }
 
   (
     @steps[..count].count(step => step.must_flip()),

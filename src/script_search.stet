@@ -4,9 +4,9 @@ import random
 import ./board { Board }
 import ./broods
 import ./costs { Noise, step_cost }
+import ./goals { BeamWidth, Found, Goal }
 import ./rewind { Clear }
 import ./script { Script }
-import ./search { BeamWidth, Found, Goal }
 
 // A round stops trying to fill the beam once it has done this much work for each place in it.
 const work_per_board = 4096
@@ -91,7 +91,7 @@ fn Round.breed(self, parent: Node, quota: Int, edit brood: Brood) {
   brood.is_complete = true
   for clear in @clears {
     if clear.colorings.is_empty() { continue }
-    if clear.reverses and not search.may_flip_into(parent.board) { continue }
+    if clear.reverses and not goals.may_flip_into(parent.board) { continue }
     flips = parent.flips + Int(clear.reverses)
     surcharge = @pace_cost(flips) else continue
 

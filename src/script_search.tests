@@ -9,7 +9,7 @@ fn plain_boards(text: Str, goal: Goal) -> Set<Board> {
   }
 
   Set.of(boards.filter(board => {
-    search.triggers(board, board.groups()) != 0
+    goals.triggers(board, board.groups()) != 0
       and (goal.flips is none or goal.flips == board.cascade().flips)
   }))
 }

@@ -1,11 +1,13 @@
+import ./board { Board }
+import ./goals { Clears }
 import ./plain { Grid }
 import ./plain_search
 
 test "every board found clears as often as was asked, and ends empty" (clears: Clears, salt: u64) {
-  found = search(Goal { clears }, 2, salt)
+  found = find(Goal { clears }, 2, salt)
   expect found.boards.size <= 2
   for board in found.boards {
-    expect droppable(board, board.groups()) != 0
+    expect goals.droppable(board, board.groups()) != 0
     var grid = Grid.of(board)
     for _ in 0..clears { expect grid.clear() }
     expect grid.gems.all(gem => gem is none)
@@ -14,20 +16,10 @@ test "every board found clears as often as was asked, and ends empty" (clears: C
 
 test "a dozen clears are found, with no board twice, and the salt decides which" {
   goal = Goal { clears: 12 }
-  boards = search(goal, 20, 1).boards
+  boards = find(goal, 20, 1).boards
   expect not boards.is_empty() and Set.of(boards).size == boards.size
-  expect search(goal, 20, 1).boards == boards
-  expect search(goal, 20, 2).boards != boards
-}
-
-test "only a gem with nothing on it can be the player's" {
-  board = plain.board_of("G....... RR...... RR......")
-  expect droppable(board, board.groups()) == columns.cell(1, 1)
-}
-
-test "the player's gem has to be the one that makes a large group" {
-  board = plain.board_of("RRRRRR..")
-  expect triggers(board, board.groups()) == columns.cell(2, 0) | columns.cell(3, 0)
+  expect find(goal, 20, 1).boards == boards
+  expect find(goal, 20, 2).boards != boards
 }
 
 type Few = Int where 1 <= it <= 5
@@ -45,7 +37,7 @@ test "a search finds the plain version's boards, in its order" (
 
   // With less noise, more costs tie.
   noise = Noise { salt, mask: each(0xff_ffff, 0xf0_0000, 0) }
-  expect search_with(goal, beam_width, noise, Plan { shard_count, caution: 0.0 })
+  expect find_with(goal, beam_width, noise, Plan { shard_count, caution: 0.0 })
     == plain_search.beam_search(goal, beam_width, noise)
 }
 
@@ -56,14 +48,13 @@ test "a wide search finds them too, on any number of shards and however rash its
   noise = Noise { salt: 1, mask: each(0xff_ffff, 0xfc_0000) }
   expected = plain_search.beam_search(goal, 100, noise)
   for (shard_count, caution) in [(1, 0.0), (1, 3.0), (3, 0.0), (7, 1.0)] {
-    expect search_with(goal, 100, noise, Plan { shard_count, caution }) == expected
+    expect find_with(goal, 100, noise, Plan { shard_count, caution }) == expected
   }
 }
 
 test "a beam that isn't full yet has larger broods" {
   (goal, beam_width) = (Goal { clears: 2 }, each(1000, Int.max_value()))
-  expect search(goal, beam_width, 1)
-    == plain_search.beam_search(goal, beam_width, Noise { salt: 1 })
+  expect find(goal, beam_width, 1) == plain_search.beam_search(goal, beam_width, Noise { salt: 1 })
 }
 
 fn has_a_miss(caution: F64) -> Bool {

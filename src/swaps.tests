@@ -1,7 +1,7 @@
+import ./goals { Goal }
 import ./plain { Grid, board_of }
 import ./plain_reader
 import ./script
-import ./search { Goal }
 
 test "a pair is any two different colors" {
   (first, second) = (each(Gem.all), each(Gem.all))

@@ -1,8 +1,8 @@
 import random
 import ./board { Board }
+import ./goals
 import ./plain { Grid }
 import ./plain_search
-import ./search
 
 const all_wanted = Terms {
   noise: Noise { salt: 1 },
@@ -80,7 +80,7 @@ test "a limit leaves out just the boards that cost as much or more" (
   later = plain.resting_grid(seed).board()
   noise = Noise { salt: seed, mask: if seed % 2 == 0 { 0 } else { 0x3f_ffff } }
   boards = plain_search.earlier(later, reverses).boards
-    .filter(it => not must_be_droppable or search.droppable(it, it.groups()) != 0)
+    .filter(it => not must_be_droppable or goals.droppable(it, it.groups()) != 0)
 
   var rng = random.new(seed)
   on_the_edge = rng.choice(boards) else return

@@ -1,8 +1,8 @@
 // What compose prints, and the goals that it refuses, with no script or swap.
 import server/scenarios { CommandResult, run_command }
+import ../goals { Clears }
 import ../main { empty_row, refusal, reports_in, sample, three, with_tool }
 import ../plain_reader
-import ../search { Clears }
 
 test "compose prints puzzles, and solve agrees about the board that's printed" with scenarios {
   with_tool(() => {
