@@ -18,6 +18,9 @@ pub fn Gem.from_letter(symbol: u8) -> Gem? {
 // The number that a board stores for a gem. An empty cell has 0.
 type Code = Int where 1 <= it <= 5
 
+// The fewest gems that vanish together. Without a script, every composed group has just this many.
+pub const smallest_group = 4
+
 // Gravity reverses whenever gems of this color vanish.
 pub const flip_gem = Gem.purple
 
@@ -35,6 +38,12 @@ pub data Drop { gem: Gem, column: Column }
 pub data Board { ones: Cells = 0, twos: Cells = 0, fours: Cells = 0, gravity: Gravity = :down }
 
 pub inline fn Board.occupied(self) -> Cells { @ones | @twos | @fours }
+
+pub inline fn Board.has_gems(self) -> Bool {
+  claim result != @is_empty() by { no_gems_is_empty(self) }
+
+  @occupied() != 0
+}
 
 pub fn Board.gem_count(self) -> Int { @occupied().count_ones() }
 

@@ -117,10 +117,10 @@ fn attempt(request: Request, salt: u64, used_starts: Set<Board>, company: Compan
 
 // An empty finish is the same either way up.
 pub fn meets(puzzle: Puzzle, goal: Goal) -> Bool {
-  claim result == is_as_asked(puzzle, goal) by { board.no_gems_is_empty(puzzle.cascade.finish) }
+  claim result == is_as_asked(puzzle, goal)
 
   cascade = puzzle.cascade
   cascade.clears == goal.clears
     and (goal.flips is none or goal.flips == cascade.flips)
-    and (cascade.finish == goal.finish or cascade.finish.occupied() | goal.finish.occupied() == 0)
+    and (cascade.finish == goal.finish or not (cascade.finish.has_gems() or goal.finish.has_gems()))
 }

@@ -1,12 +1,18 @@
 // What a board costs, where a lower cost is more promising. A level skyline leaves room for later
-// groups in every column, and noise that's worth up to 16 steps in it keeps the boards varied.
-import ./board { Board }
+// groups in every column, noise keeps the boards varied, and a pace spreads out the flips.
+import ./board { Board, smallest_group }
 import ./columns { Cells, floor, side }
-import ./shapes { Shape, group_size }
+import ./shapes { Shape }
 
 // The cost of one step in a board's skyline.
 pub const step_bits = 20
 pub const step_cost = 1 << step_bits
+
+// A board's noise is less than this. It's a power of two, so that a mask can cut a hash down to it.
+pub const noise_range = 16 * step_cost
+
+// The cost of having one flip more, or one fewer, than would spread them evenly.
+pub const off_pace_cost = 16 * step_cost
 
 // More than anything costs.
 pub const no_limit = 1024 * step_cost
@@ -17,10 +23,10 @@ pub inline fn skyline_steps(occupied: Cells) -> u64 {
   u64(((occupied ^ (occupied >> side)) <<% side).count_ones())
 }
 
-pub type NoiseMask = u64 where it < 16 * step_cost
+pub type NoiseMask = u64 where it < noise_range
 
 // Tests use a mask of fewer bits, to make costs tie.
-pub data Noise { salt: u64, mask: NoiseMask = 16 * step_cost - 1 }
+pub data Noise { salt: u64, mask: NoiseMask = noise_range - 1 }
 
 pub inline fn Noise.on(self, board: Board) -> u64 {
   mix_low(mix(mix(@salt ^ board.ones) ^ board.twos) ^ board.fours) & @mask
@@ -59,7 +65,7 @@ pub data Skyline {
 const zeros = 128 * floor
 
 // A group changes a skyline by at most this many steps.
-const most_change = 2 * group_size
+const most_change = 2 * smallest_group
 
 pub inline fn Skyline.of(occupied: Cells, most_steps: Int) -> Skyline {
   heights = columns.heights(occupied)

@@ -1,9 +1,8 @@
 // What a search is asked for, and what it finds. These are the same with a script and without.
-import ./board { Board }
+import ./board { Board, smallest_group }
 import ./columns { Cells, floor, side }
-import ./shapes { group_size }
 
-pub const max_clears = side * side / group_size
+pub const max_clears = side * side / smallest_group
 
 pub type Clears = Int where 1 <= it <= max_clears
 pub type Flips = Int where 0 <= it <= max_clears
@@ -13,14 +12,14 @@ pub type BeamWidth = Int where it >= 1
 pub data Goal { clears: Clears, flips: Flips? = none, finish: Board = Board {} }
 
 // The most clears that have room on the board, beside the gems that are left at the finish.
-pub fn Goal.most_clears(self) -> Int { (side * side - @finish.gem_count()) / group_size }
+pub fn Goal.most_clears(self) -> Int { (side * side - @finish.gem_count()) / smallest_group }
 
 pub fn Goal.most_flips(self) -> Int {
   if may_flip_into(@finish) { @clears } else { @clears - 1 }
 }
 
 // A flip that leaves nothing to fall would be no show.
-pub inline fn may_flip_into(later: Board) -> Bool { later.occupied() != 0 }
+pub inline fn may_flip_into(later: Board) -> Bool { later.has_gems() }
 
 // Each of the boards has one group, which the player could have just completed, and whose cascade
 // meets the goal.
@@ -35,7 +34,7 @@ pub inline fn droppable(board: Board, group: Cells) -> Cells {
 // mustn't be a group yet, which is always so if it has four gems.
 pub inline fn triggers(board: Board, group: Cells) -> Cells {
   last_gems = droppable(board, group)
-  if group.count_ones() == group_size { return last_gems }
+  if group.count_ones() == smallest_group { return last_gems }
 
   var found: Cells = 0
   columns.each_cell(last_gems, cell => {

@@ -39,7 +39,7 @@ pub simd fn find(bases: Boards, edit anchors: Anchors) {
     most_gems = max(most_gems, groups[lane].count_ones())
   }
 
-  if most_gems <= shapes.group_size {
+  if most_gems <= board.smallest_group {
     find_breaking(bases, groups, edit anchors)
   } else {
     find_in_any(bases, edit anchors)

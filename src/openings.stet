@@ -104,7 +104,7 @@ spec fn live_drops(start: Board, gems: [Gem]) -> Int {
 
 fn take_back(board: Board, bit: Int, goal: Goal) -> (Board, Drop) {
   // An empty finish is the same either way up, so the player can start with gravity pulling down.
-  gravity = if goal.finish.occupied() == 0 { Gravity.down } else { board.gravity }
+  gravity = if goal.finish.has_gems() { board.gravity } else { Gravity.down }
 
   (column, level) = (bit / side, bit % side)
   gem = board.gem_at(column, level) else panic("a group's cells hold gems")

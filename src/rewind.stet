@@ -5,7 +5,7 @@
 import random
 import ./board { Board, Gem, flip_gem }
 import ./columns { Cells, Fall }
-import ./costs { step_cost }
+import ./costs { noise_range }
 import ./goals
 import ./layouts { Layout }
 import ./script { Step, most_groups }
@@ -18,9 +18,6 @@ const places_per_layout = 32
 
 // Layouts are sorted this many at a time, so that a large quota's don't fill the memory.
 const batch_size = 1 << 16
-
-// Noise of up to this much keeps the boards varied.
-const most_noise = 16 * step_cost
 
 // A gem for each of a step's groups.
 type Coloring = List<Gem>
@@ -62,7 +59,7 @@ pub fn Clear.rewind(self, later: Board, quota: Int, edit rng: random.Rng) -> Rew
       // A group in the columns that aren't lifted would still be whole.
       lifted = columns.at_or_below(layout.occupied & ~base.occupied())
       if base.without(lifted).groups() == 0 {
-        priced.push((layout.cost(@step) + rng.below(most_noise), layout))
+        priced.push((layout.cost(@step) + rng.below(noise_range), layout))
       }
     })
 

@@ -2,7 +2,7 @@
 import ./board { Board }
 import ./broods
 import ./candidate { Candidate, base_of, cost_of, lane_of }
-import ./costs { Noise, step_cost }
+import ./costs { Noise, off_pace_cost }
 import ./goals { Goal }
 import ./rows { Boards, lane_count }
 import ./siblings
@@ -23,12 +23,11 @@ pub fn Round.board_of(self, node: Node) -> Board {
   Board { ones: node.ones, twos: node.twos, fours: node.fours, gravity }
 }
 
-// Spreads the wanted flips through the cascade. Being one flip off that pace costs 16 steps, and a
-// board that can't reach the goal is barred.
+// Spreads the wanted flips through the cascade. A board that can't reach the goal is barred.
 fn Round.pace_cost(self, flips: Int) -> u32 {
   wanted = @goal.flips else return 0
   if not (flips <= wanted <= flips + @goal.clears - @undone) { return barred }
-  u32(16 * step_cost * (flips * @goal.clears - wanted * @undone).abs() / @goal.clears)
+  u32(off_pace_cost * (flips * @goal.clears - wanted * @undone).abs() / @goal.clears)
 }
 
 // The order of a round's nodes: by cost, then by their parents' order, and then as siblings.

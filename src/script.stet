@@ -1,10 +1,9 @@
 // A script lists a cascade's clears in the order that they happen, as in "R,P5,Y+X".
-import ./board { Board, Gem, flip_gem }
+import ./board { Board, Gem, flip_gem, smallest_group }
 import ./goals
 import ./groups { Group }
 import ./puzzle { Puzzle }
 
-pub const smallest_group = 4
 pub const largest_group = 8
 pub const most_groups = 3
 

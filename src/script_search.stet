@@ -3,7 +3,7 @@
 import random
 import ./board { Board }
 import ./broods
-import ./costs { Noise, step_cost }
+import ./costs { Noise, off_pace_cost }
 import ./goals { BeamWidth, Found, Goal }
 import ./rewind { Clear }
 import ./script { Script }
@@ -106,9 +106,9 @@ fn Round.breed(self, parent: Node, quota: Int, edit brood: Brood) {
   }
 }
 
-// Being one flip off the pace costs 16 steps. Returns none if the goal is out of reach.
+// Returns none if the goal is out of reach.
 fn Round.pace_cost(self, flips: Int) -> Int? {
   pace = @pace else return 0
   if not (pace.fewest <= flips <= pace.most) { return none }
-  16 * step_cost * (flips - pace.even).abs()
+  off_pace_cost * (flips - pace.even).abs()
 }

@@ -1,7 +1,6 @@
 // The 19 shapes that a group of four can have.
 import ./columns { Cells, side }
 
-pub const group_size = 4
 pub const shape_count = 19
 
 // A shape's cells, when it's pushed into the first column and onto the floor. Elsewhere its place

@@ -1,15 +1,14 @@
 // The order of boards that cost the same and clear into the same board. It's arbitrary, but it has
 // to stay as it is for a seed to keep giving the same puzzles.
-import ./board { Board, Gem }
+import ./board { Board, Gem, smallest_group }
 import ./columns { Cells, Fall }
-import ./shapes { group_size }
 
 const placements: List<Cells> = all_groups()
 
 // Returns every set of four touching cells, by growing single cells a neighbor at a time.
 fn all_groups() -> List<Cells> {
   var groups = List.filled_by(64, bit => u64(1) << bit)
-  for _ in 1..group_size {
+  for _ in 1..smallest_group {
     var grown = Set<Cells>()
     for group in groups {
       columns.each_cell(columns.around(group) & ~group, cell => { grown.add(group | cell) })
