@@ -101,9 +101,7 @@ fn read_swap(text: Str) -> Swap {
 }
 
 fn swap_puzzle(pair: Swap, puzzle: Puzzle, request: Request, number: Int) -> Puzzle {
-  pair.of_puzzle(puzzle, request) catch e {
-    fail Failure.bad_input("--swap: puzzle {number}: {e.message}")
-  }
+  pair.of_puzzle(puzzle, request, number) catch e { fail Failure.bad_input("--swap: {e}") }
 }
 
 const usual_clears = 12
@@ -226,12 +224,12 @@ fn compose(options: Compose, ink: Ink) {
     tries: options.tries,
   }
 
-  if pair is some(it) and it.obstacle(request) is some(obstacle) {
-    fail Failure.bad_input("--swap: {obstacle}")
+  if pair is some(it) and it.early_refusal(request) is some(refusal) {
+    fail Failure.bad_input("--swap: {refusal}")
   }
 
   // A run that's refused prints no puzzles, so they wait while a later one could refuse the swap.
-  must_wait = pair is some(it) and it.depends_on_puzzle(request)
+  must_wait = pair is some(it) and it.may_be_refused_midway(request)
   seed = options.seed else pick_seed()
   var composer = Composer.new(request, seed), found = 0, unprinted = ""
   while found < options.count and composer.next_puzzle(options.count - found) is some(puzzle) {

@@ -1,4 +1,7 @@
 // Exchanges two colors in a composed puzzle.
+//
+// A swap is judged twice. Before the search, `early_refusal` looks for a part of the request that
+// rules it out for every puzzle. Then `of_puzzle` has the last word, on each puzzle that's found.
 part proofs/exchanging, proofs/obstacles
 
 import ./board { Board, Cascade, Drop, Gem, Spot, flip_gem }
@@ -46,11 +49,55 @@ pub spec fn Swap.recolors(self, original: Puzzle, swapped: Puzzle) -> Bool {
     and swapped.cascade.flips == original.cascade.flips
 }
 
-pub table Refusal | message: Str {
+pub table Reason  | message: Str {
   changes_flips   | "only purple flips gravity, so the cascade would change"
   changes_answers | "only purple flips gravity, so the other answers would change"
   breaks_finish   | "the colors that are left would no longer match --finish"
   breaks_script   | "the colors that clear would no longer match --script"
+}
+
+// What rules a swap out. Steps and puzzles are numbered from 1.
+pub type Obstacle = finish | step(Int) | puzzle(Int)
+
+pub data Refusal { obstacle: Obstacle, reason: Reason }
+
+Refusal is Shown {
+  fn text(self) -> Text {
+    match @obstacle {
+      :finish => @reason.message
+      :step(number) => "step {number}: {@reason.message}"
+      :puzzle(number) => "puzzle {number}: {@reason.message}"
+    }
+  }
+}
+
+// Finds a part of a request that no puzzle could meet both before and after the swap. This goes
+// only by colors and sizes, so a swap that passes may still be refused for a puzzle.
+pub fn Swap.early_refusal(self, request: Request) -> Refusal? {
+  finish = request.goal.finish
+  if @of_board(finish) != finish { return Refusal { obstacle: :finish, reason: :breaks_finish } }
+  steps = (try request.script).steps
+  at = try steps.find_where(step => not @may_keep(step))
+  Refusal { obstacle: :step(at + 1), reason: :breaks_script }
+}
+
+// A clear that matches both before and after has a group of the other color, and of the same size,
+// for each group of either color that the step names. Any that the step doesn't name takes an X.
+fn Swap.may_keep(self, step: Step) -> Bool {
+  step.groups.all(wanted => {
+    unpaired = step.count_of(@first, wanted.size) - step.count_of(@second, wanted.size)
+    unpaired.abs() <= step.count_of(none, wanted.size)
+  })
+}
+
+// Returns whether `of_puzzle` might accept some of a request's puzzles, and then refuse one. That
+// takes purple, or a step such as R+X, which survives a swap of red and green only if X is green.
+pub fn Swap.may_be_refused_midway(self, request: Request) -> Bool {
+  @changes(flip_gem)
+    or (request.script is some(script) and script.steps.any(step => {
+      step.groups.any(wanted => wanted.gem is none)
+        and step.groups.any(wanted => wanted.gem is some(gem) and @changes(gem))
+    }))
 }
 
 spec fn is_composed_for(puzzle: Puzzle, request: Request) -> Bool {
@@ -59,23 +106,28 @@ spec fn is_composed_for(puzzle: Puzzle, request: Request) -> Bool {
 }
 
 // The new board is played afresh, since the game doesn't treat purple like the other colors. This
-// fails if it plays differently, or if it's no longer what was asked for.
-pub fn Swap.of_puzzle(self, original: Puzzle, request: Request) -> Puzzle {
+// fails if it plays differently, or if it's no longer what was asked for. `number` is the puzzle's
+// place in its run.
+pub fn Swap.of_puzzle(self, original: Puzzle, request: Request, number: Int) -> Puzzle {
   claim if succeeds { @recolors(original, result) }
   claim if succeeds { result.has_one_answer() == original.has_one_answer() }
   claim if succeeds { composer.is_as_asked(result, request.goal) }
   claim if succeeds and request.script is some(script) { script.describes(result) }
 
   // A swap that's refused before the search would have been refused for any puzzle that it found.
-  claim if is_composed_for(original, request) and @obstacle(request) is not none { fails }
+  claim if is_composed_for(original, request) and @early_refusal(request) is not none { fails }
 
+  obstacle = Obstacle.puzzle(number)
   swapped = Puzzle.of(@of_board(original.start), @of_drop(original.trigger))
     else panic("a swap changes no group before the first flip")
-  if not @keeps_cascade(original, swapped) { fail Refusal.changes_flips }
-  if not @keeps_answers(original, swapped) { fail Refusal.changes_answers }
-  if not composer.meets(swapped, request.goal) { fail Refusal.breaks_finish }
+  if not @keeps_cascade(original, swapped) { fail Refusal { obstacle, reason: :changes_flips } }
+  if not @keeps_answers(original, swapped) { fail Refusal { obstacle, reason: :changes_answers } }
+
+  // The original met the goal, and this has as many clears and flips, so only its finish can
+  // differ.
+  if not composer.meets(swapped, request.goal) { fail Refusal { obstacle, reason: :breaks_finish } }
   if request.script is some(script) and not script.is_followed_by(swapped) {
-    fail Refusal.breaks_script
+    fail Refusal { obstacle, reason: :breaks_script }
   }
 
   proof {
@@ -111,46 +163,6 @@ fn Swap.keeps_cascade(self, original: Puzzle, swapped: Puzzle) -> Bool {
 fn Swap.keeps_answers(self, original: Puzzle, swapped: Puzzle) -> Bool {
   expected = original.other_answers().map(trial => Trial { ..trial, drop: @of_drop(trial.drop) })
   Set.of(swapped.other_answers()) == Set.of(expected)
-}
-
-// A part of a request that no puzzle could meet both before and after a swap. Steps are numbered
-// from 1.
-pub type Obstacle = finish | step(Int)
-
-Obstacle is Shown {
-  fn text(self) -> Text {
-    match self {
-      :finish => Refusal.breaks_finish.message
-      :step(number) => "step {number}: {Refusal.breaks_script.message}"
-    }
-  }
-}
-
-// This goes only by colors and sizes, so a swap with no obstacle may still be refused for a puzzle.
-pub fn Swap.obstacle(self, request: Request) -> Obstacle? {
-  finish = request.goal.finish
-  if @of_board(finish) != finish { return :finish }
-  steps = (try request.script).steps
-  :step(1 + try steps.find_where(step => not @may_keep(step)))
-}
-
-// A clear that matches both before and after has a group of the other color, and of the same size,
-// for each group of either color that the step names. Any that the step doesn't name takes an X.
-fn Swap.may_keep(self, step: Step) -> Bool {
-  step.groups.all(wanted => {
-    unpaired = step.count_of(@first, wanted.size) - step.count_of(@second, wanted.size)
-    unpaired.abs() <= step.count_of(none, wanted.size)
-  })
-}
-
-// Returns whether this might be refused for some of a request's puzzles, and not for others. That
-// takes purple, or a step such as R+X, which survives a swap of red and green only if X is green.
-pub fn Swap.depends_on_puzzle(self, request: Request) -> Bool {
-  @changes(flip_gem)
-    or (request.script is some(script) and script.steps.any(step => {
-      step.groups.any(wanted => wanted.gem is none)
-        and step.groups.any(wanted => wanted.gem is some(gem) and @changes(gem))
-    }))
 }
 
 pub table ReadError | message: Str {

@@ -40,7 +40,7 @@ fn request_for(puzzle: Puzzle, steps: Str? = none) -> Request {
 
 fn swap_longest(pair: Str, rows: Str, steps: Str? = none) -> Puzzle {
   original = Puzzle.longest(board_of(rows)) else panic("it's a puzzle")
-  read(pair).of_puzzle(original, request_for(original, steps))
+  read(pair).of_puzzle(original, request_for(original, steps), 1)
 }
 
 test "the trigger and the other answers change color, and stay in their columns" {
@@ -52,10 +52,10 @@ test "the trigger and the other answers change color, and stay in their columns"
 }
 
 test "a swap can't add, remove or move a flip" {
-  expect swap_longest(
-    "RP",
-    each("RRR.....", "PPP.....", "..PP.... .RRRPP.."),
-  ) fails Refusal.changes_flips
+  expect swap_longest("RP", each("RRR.....", "PPP.....", "..PP.... .RRRPP..")) fails Refusal {
+    obstacle: :puzzle(1),
+    reason: :changes_flips,
+  }
 }
 
 test "purple can be swapped if every clear flips as it did" {
@@ -70,19 +70,28 @@ test "purple can be swapped if every clear flips as it did" {
 test "a swap can't add or remove an answer" {
   rows = each("...B.R.. ..RRRPP. BBBPPGGG", "...B.P.. ..PPPRR. BBBRRGGG")
   original = Puzzle.of(board_of(rows), Drop { gem: :green, column: 7 }) else panic("it's a puzzle")
-  expect read("RP").of_puzzle(original, request_for(original)) fails Refusal.changes_answers
+  expect read("RP").of_puzzle(original, request_for(original), 1) fails Refusal {
+    obstacle: :puzzle(1),
+    reason: :changes_answers,
+  }
 }
 
 test "a swap can't recolor the finish" {
   expect swap_longest("RG", "RRR....B").cascade.finish == board_of(".......B")
-  expect swap_longest(each("RB", "BG", "BP"), "RRR....B") fails Refusal.breaks_finish
+  expect swap_longest(each("RB", "BG", "BP"), "RRR....B") fails Refusal {
+    obstacle: :puzzle(1),
+    reason: :breaks_finish,
+  }
 }
 
 test "a swap has to leave each clear as its step asks" {
   rows = ".YY..... .YRY.... GGGRRR.."
   expect swap_longest("RY", rows, each("X,X+X", "G,R+Y", "G,R+X")).start
     == board_of(".RR..... .RYR.... GGGYYY..")
-  expect swap_longest(each("GB", "RB", "RG"), rows, "G,R+X") fails Refusal.breaks_script
+  expect swap_longest(each("GB", "RB", "RG"), rows, "G,R+X") fails Refusal {
+    obstacle: :puzzle(1),
+    reason: :breaks_script,
+  }
 }
 
 test "without purple, a swap never changes how a board plays" (seed: u32, pair: Swap) {
@@ -90,7 +99,7 @@ test "without purple, a swap never changes how a board plays" (seed: u32, pair: 
   original = Puzzle.longest(plain.resting_grid(seed).board()) else return
   var request = request_for(original)
   request.goal.finish = pair.of_board(original.cascade.finish)
-  expect pair.of_puzzle(original, request).decoy_count() == original.decoy_count()
+  expect pair.of_puzzle(original, request, 1).decoy_count() == original.decoy_count()
 }
 
 // A step has at most three groups, so three sizes give every way for them to agree or differ.
@@ -114,7 +123,8 @@ test "every step is ruled out just when no colors for its Xs would survive the s
 test "a finish is an obstacle just when it has a gem of either color" (seed: u32, pair: Swap) {
   grid = plain.resting_grid(seed)
   goal = Goal { clears: 1, finish: grid.board() }
-  obstacle = pair.obstacle(Request { goal, needs_one_answer: false, beam_width: 1, tries: 1 })
+  refusal = pair.early_refusal(Request { goal, needs_one_answer: false, beam_width: 1, tries: 1 })
   has_either = grid.gems.has(pair.first) or grid.gems.has(pair.second)
-  expect obstacle == if has_either { some(Obstacle.finish) } else { none }
+  expect refusal
+    == if has_either { some(Refusal { obstacle: :finish, reason: :breaks_finish }) } else { none }
 }

@@ -1,4 +1,4 @@
-// Why a request that's met both before and after a swap has no obstacle.
+// Why a request that's met both before and after a swap gets no early refusal.
 part of swaps
 
 // Says that the colors are still exchanged after each of the first clears.
