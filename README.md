@@ -161,6 +161,7 @@ Every other swap is judged on the puzzles that are found. If it's refused for an
 | script.stet, groups.stet | Reading a script, and checking a puzzle's groups against it |
 | footprints.stet, layouts.stet | The 3,783 shapes of four to eight gems, and the ways to share out the columns among a step's groups |
 | rewind.stet, script_search.stet | Undoing a step, and the beam search for a script. It tries a sample of each board's candidates, and more while the beam has room |
+| outlines.stet | The limits on room and flips that a request has to meet |
 | composer.stet, openings.stet | Searches run side by side, and the choice of a puzzle from what each finds |
 | puzzle.stet | Plays every legal drop. Nothing else can make a puzzle |
 | swaps.stet | Exchanges two colors in a puzzle, and plays it again to see whether it still holds |

@@ -11,13 +11,6 @@ pub type BeamWidth = Int where it >= 1
 // The cascade to look for. With no number of flips, any will do. The finish is at rest.
 pub data Goal { clears: Clears, flips: Flips? = none, finish: Board = Board {} }
 
-// The most clears that have room on the board, beside the gems that are left at the finish.
-pub fn Goal.most_clears(self) -> Int { (side * side - @finish.gem_count()) / smallest_group }
-
-pub fn Goal.most_flips(self) -> Int {
-  if may_flip_into(@finish) { @clears } else { @clears - 1 }
-}
-
 // A flip that leaves nothing to fall would be no show.
 pub inline fn may_flip_into(later: Board) -> Bool { later.has_gems() }
 

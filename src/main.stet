@@ -4,10 +4,10 @@ import io
 import system
 import terminal
 import ./board { Board }
-import ./columns { side }
 import ./composer { Composer, Request, Tries }
 import ./drawing { Ink }
-import ./goals { BeamWidth, Clears, Flips, Goal }
+import ./goals { BeamWidth, Clears, Flips }
+import ./outlines
 import ./puzzle { Puzzle }
 import ./report
 import ./script { Script }
@@ -104,56 +104,20 @@ fn swap_puzzle(pair: Swap, puzzle: Puzzle, request: Request, number: Int) -> Puz
   pair.of_puzzle(puzzle, request, number) catch e { fail Failure.bad_input("--swap: {e}") }
 }
 
-const usual_clears = 12
-
-fn unscripted_goal(options: Compose, finish: Board) -> Goal {
-  goal = Goal { clears: options.clears else usual_clears, flips: options.flips, finish }
-  if goal.clears > goal.most_clears() {
-    fail Failure.bad_input(
-      "the finish leaves room for {goal.most_clears().with_noun("clear", "clears")}"
-    )
+fn read_request(options: Compose) -> Request {
+  written = if options.script is some(text) { some(read_script(text)) } else { none }
+  finish = if options.finish is some(file) { read_board(file) } else { Board {} }
+  goal = outlines.goal_for(written, options.clears, options.flips, finish) catch e {
+    fail Failure.bad_input(e.message)
   }
 
-  if goal.flips is some(flips) and flips > goal.most_flips() {
-    fail Failure.bad_input("--flips can be at most {goal.most_flips()} with --clears {goal.clears}")
+  Request {
+    goal,
+    script: written,
+    needs_one_answer: options.unique,
+    beam_width: options.beam,
+    tries: options.tries,
   }
-
-  goal
-}
-
-fn scripted_goal(options: Compose, written: Script, finish: Board) -> Goal {
-  clears = written.steps.size
-  gems = written.gem_count() + finish.gem_count()
-  if gems > side * side {
-    fail Failure.bad_input(
-      "the script and the finish have {gems} gems, and a board holds {side * side}"
-    )
-  }
-
-  if written.steps[clears - 1].must_flip() and not goals.may_flip_into(finish) {
-    fail Failure.bad_input(
-      "--script: step {clears}: the last step can't have P when the finish is empty"
-    )
-  }
-
-  if options.clears is some(given) and given != clears {
-    fail Failure.bad_input(
-      "--clears is {given}, but the script has {clears.with_noun("step", "steps")}"
-    )
-  }
-
-  if options.flips is some(flips) {
-    (fewest, most) = written.flip_range(clears, finish)
-    if flips < fewest {
-      fail Failure.bad_input("--flips must be at least {fewest} with this script")
-    }
-
-    if flips > most {
-      fail Failure.bad_input("--flips can be at most {most} with this script")
-    }
-  }
-
-  Goal { clears, flips: options.flips, finish }
 }
 
 // The seed is given at once, since a run that's cut short never gets to its summary.
@@ -211,19 +175,7 @@ fn compose(options: Compose, ink: Ink) {
   }
 
   pair = if options.swap is some(text) { some(read_swap(text)) } else { none }
-  written = if options.script is some(text) { some(read_script(text)) } else { none }
-  finish = if options.finish is some(file) { read_board(file) } else { Board {} }
-  request = Request {
-    goal: match written {
-      some(it) => scripted_goal(options, it, finish)
-      none => unscripted_goal(options, finish)
-    },
-    script: written,
-    needs_one_answer: options.unique,
-    beam_width: options.beam,
-    tries: options.tries,
-  }
-
+  request = read_request(options)
   if pair is some(it) and it.early_refusal(request) is some(refusal) {
     fail Failure.bad_input("--swap: {refusal}")
   }
