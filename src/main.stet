@@ -63,8 +63,8 @@ Compose is cli.Cli {
   seed as "-s --seed N"
 }
 
-// The ways that a run can fail. Each one holds the message for the user.
-type Failure = not_found(Text) | bad_input(Text) | write_failed(Text)
+// The ways that a run can fail. Each one holds what to tell the user.
+type Failure = not_found(Text) | bad_options(cli.Error) | bad_input(Text) | write_failed(Text)
 
 // A printed board has 176 bytes, so this leaves room for any spacing.
 const max_board_bytes = 64 * 1024
@@ -100,10 +100,6 @@ fn read_swap(text: Str) -> Swap {
   swaps.read(text) catch e { fail Failure.bad_input("--swap: {e.message}") }
 }
 
-fn swap_puzzle(pair: Swap, puzzle: Puzzle, request: Request, number: Int) -> Puzzle {
-  pair.of_puzzle(puzzle, request, number) catch e { fail Failure.bad_input("--swap: {e}") }
-}
-
 fn read_request(options: Compose) -> Request {
   written = if options.script is some(text) { some(read_script(text)) } else { none }
   finish = if options.finish is some(file) { read_board(file) } else { Board {} }
@@ -120,11 +116,51 @@ fn read_request(options: Compose) -> Request {
   }
 }
 
+fn check_swap(pair: Swap, request: Request) {
+  if pair.early_refusal(request) is some(refusal) { fail Failure.bad_input("--swap: {refusal}") }
+}
+
+fn swap_puzzle(pair: Swap, puzzle: Puzzle, request: Request, number: Int) -> Puzzle {
+  pair.of_puzzle(puzzle, request, number) catch e { fail Failure.bad_input("--swap: {e}") }
+}
+
 // The seed is given at once, since a run that's cut short never gets to its summary.
 fn pick_seed() -> u64 {
   seed = u64(Random.below(1_000_000_000))
   io.print_error("Composing with --seed {seed}.")
   seed
+}
+
+// Composes up to `count` puzzles, and passes on each one's text. Returns how many were found.
+fn write_puzzles<E>(
+  edit composer: Composer,
+  count: Count,
+  pair: Swap?,
+  ink: Ink,
+  write: fn(Str) fails E,
+) -> Int {
+  var found = 0
+  while found < count and composer.next_puzzle(count - found) is some(puzzle) {
+    gap = if found == 0 { "" } else { "\n" }
+    found += 1
+    shown = if pair is some(it) { swap_puzzle(it, puzzle, composer.request, found) } else { puzzle }
+    write(gap + report.describe("Puzzle {found}", shown, ink))
+  }
+
+  found
+}
+
+// Each puzzle is printed as soon as it's found. But a run that's refused prints none, so they're
+// all held back if a later one could refuse the swap. Returns how many were found.
+fn print_puzzles(edit composer: Composer, count: Count, pair: Swap?, ink: Ink) -> Int {
+  if pair is some(it) and it.may_be_refused_midway(composer.request) {
+    var held = ""
+    found = write_puzzles(edit composer, count, pair, ink, text => held.add(text))
+    print(held)
+    found
+  } else {
+    write_puzzles(edit composer, count, pair, ink, print)
+  }
 }
 
 // Says what might help when too few puzzles were found.
@@ -176,23 +212,11 @@ fn compose(options: Compose, ink: Ink) {
 
   pair = if options.swap is some(text) { some(read_swap(text)) } else { none }
   request = read_request(options)
-  if pair is some(it) and it.early_refusal(request) is some(refusal) {
-    fail Failure.bad_input("--swap: {refusal}")
-  }
+  if pair is some(it) { check_swap(it, request) }
 
-  // A run that's refused prints no puzzles, so they wait while a later one could refuse the swap.
-  must_wait = pair is some(it) and it.may_be_refused_midway(request)
   seed = options.seed else pick_seed()
-  var composer = Composer.new(request, seed), found = 0, unprinted = ""
-  while found < options.count and composer.next_puzzle(options.count - found) is some(puzzle) {
-    if found > 0 { unprinted.push('\n') }
-    found += 1
-    shown = if pair is some(it) { swap_puzzle(it, puzzle, request, found) } else { puzzle }
-    unprinted.add(report.describe("Puzzle {found}", shown, ink))
-    if not must_wait { print(replace(edit unprinted, "")) }
-  }
-
-  if must_wait { print(unprinted) }
+  var composer = Composer.new(request, seed)
+  found = print_puzzles(edit composer, options.count, pair, ink)
   io.print_error("Checked {composer.candidates.with_commas()} candidates with --seed {seed}.")
   if found < options.count {
     fail Failure.not_found("found {found} of {options.count} puzzles; {advice(request)}")
@@ -212,7 +236,14 @@ fn choose_ink(color: When) -> Ink {
   }
 }
 
-fn run(options: Options) {
+fn run() {
+  claim (fails Failure.write_failed(_)) == (io.with_stdout failed)
+
+  options = cli.read<Options>("cascade", reject_repeats: true, prints_help: false) catch e {
+    if e.reason is not :help { fail Failure.bad_options(e) }
+    return print(e.help.map(line => "{line}\n").join(""))
+  }
+
   ink = choose_ink(options.color)
   match options.command {
     :compose(settings) => compose(settings, ink)
@@ -227,6 +258,7 @@ fn report_error(exit_code: u8, message: Str) -> u8 {
 fn report_failure(failure: Failure) -> u8 {
   match failure {
     :not_found(message) => report_error(1, message)
+    :bad_options(error) => cli.report(error)
     :bad_input(message) => report_error(2, message)
     :write_failed(message) => report_error(3, message)
   }
@@ -235,12 +267,6 @@ fn report_failure(failure: Failure) -> u8 {
 fn main() -> u8 {
   claim (result == 3) == (io.with_stdout failed)
 
-  options = cli.read<Options>("cascade", reject_repeats: true, prints_help: false) catch e {
-    if e.reason is not :help { return cli.report(e) }
-    print(e.help.map(line => "{line}\n").join("")) catch failure { return report_failure(failure) }
-    return 0
-  }
-
-  run(options) catch failure { return report_failure(failure) }
+  run() catch failure { return report_failure(failure) }
   0
 }
