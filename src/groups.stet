@@ -82,6 +82,14 @@ pub fn list(board: Board) -> List<Group> {
   found
 }
 
+// Says that a flood has its start, and otherwise only cells that it may spread among.
+spec fn is_between(start: Spot, reached: Cells, among: Cells) -> Bool {
+  opaque
+  start.is_in(reached) and every spot: Spot {
+    if spot.is_in(reached) { spot == start or spot.is_in(among) }
+  }
+}
+
 // Returns the cells of a set that are joined to one of them.
 fn flood(column: Column, level: Level, among: Cells) -> Cells {
   claim is_one_piece(result) and is_between(Spot { column, level }, result, among)

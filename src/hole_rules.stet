@@ -71,6 +71,27 @@ spec fn Hole.opened(self) -> Board {
   }
 }
 
+spec fn cells_where(belongs: fn(Spot) -> Bool) -> Cells {
+  opaque
+
+  claim every spot: Spot { spot.is_in(result) == (spot.is_on_board() and belongs(spot)) }
+
+  first_cells_where(64, belongs)
+}
+
+spec fn first_cells_where(count: Int, belongs: fn(Spot) -> Bool) -> Cells {
+  require count <= 64
+  claim every bit in 0..64 {
+    has_bit(result, bit)
+      == (bit < count and belongs(Spot { column: bit / side, level: bit % side }))
+  }
+
+  if count <= 0 { return 0 }
+  last = count - 1
+  first_cells_where(last, belongs)
+    | (if belongs(Spot { column: last / side, level: last % side }) { u64(1) <<% last } else { 0 })
+}
+
 spec fn Hole.is_cut_at(self, column: Int, cells: Cells) -> Bool {
   opaque
   @spans(column) and @spot(column, @bottom(column)).is_in(cells)

@@ -17,6 +17,10 @@ pub spec fn Spot.touches(self, other: Spot) -> Bool {
   (@column - other.column).abs() + (@level - other.level).abs() == 1
 }
 
+pub spec fn Spot.any_around(self, passes: fn(Spot) -> Bool) -> Bool {
+  passes(@moved(0, 1)) or passes(@moved(0, -1)) or passes(@moved(1, 0)) or passes(@moved(-1, 0))
+}
+
 // This is 0 if the cell is empty, or off the board.
 pub spec fn Board.code_at(self, spot: Spot) -> Int {
   opaque

@@ -140,6 +140,11 @@ pub fn Swap.of_puzzle(self, original: Puzzle, request: Request, number: Int) -> 
   swapped
 }
 
+// Says that the colors are still exchanged after each of the first clears.
+spec fn Swap.exchanges_after(self, board: Board, recolored: Board, clears: Int) -> Bool {
+  every done in 1..=clears { @exchanges(board.after(done), recolored.after(done)) }
+}
+
 fn Swap.keeps_cascade(self, original: Puzzle, swapped: Puzzle) -> Bool {
   claim if result {
     @exchanges_after(original.landed(), swapped.landed(), original.cascade.clears)

@@ -1,13 +1,6 @@
 // Why flooding from one gem after another finds each group once.
 part of groups
 
-spec fn is_between(start: Spot, reached: Cells, among: Cells) -> Bool {
-  opaque
-  start.is_in(reached) and every spot: Spot {
-    if spot.is_in(reached) { spot == start or spot.is_in(among) }
-  }
-}
-
 proof fn whole_groups_vanish(board: Board) {
   claim has_no_link_out(board, board.groups())
 

@@ -8,10 +8,6 @@ spec fn Spot.count_around(self, counts: fn(Spot) -> Bool) -> Int {
     + Int(counts(@moved(-1, 0)))
 }
 
-pub spec fn Spot.any_around(self, passes: fn(Spot) -> Bool) -> Bool {
-  passes(@moved(0, 1)) or passes(@moved(0, -1)) or passes(@moved(1, 0)) or passes(@moved(-1, 0))
-}
-
 // Returns a neighbor that passes, if any does.
 pub spec fn Spot.pick_around(self, passes: fn(Spot) -> Bool) -> Spot {
   if passes(@moved(0, 1)) { return @moved(0, 1) }

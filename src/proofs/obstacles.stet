@@ -1,11 +1,6 @@
 // Why a request that's met both before and after a swap gets no early refusal.
 part of swaps
 
-// Says that the colors are still exchanged after each of the first clears.
-spec fn Swap.exchanges_after(self, board: Board, recolored: Board, clears: Int) -> Bool {
-  every done in 1..=clears { @exchanges(board.after(done), recolored.after(done)) }
-}
-
 proof fn empty_board_is_kept(pair: Swap, finish: Board) {
   claim if finish.is_empty() { pair.of_board(finish) == finish }
 

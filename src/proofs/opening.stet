@@ -1,27 +1,6 @@
 // What an opened board holds, and where a hole can be cut.
 part of holes
 
-spec fn cells_where(belongs: fn(Spot) -> Bool) -> Cells {
-  opaque
-
-  claim every spot: Spot { spot.is_in(result) == (spot.is_on_board() and belongs(spot)) }
-
-  first_cells_where(64, belongs)
-}
-
-spec fn first_cells_where(count: Int, belongs: fn(Spot) -> Bool) -> Cells {
-  require count <= 64
-  claim every bit in 0..64 {
-    has_bit(result, bit)
-      == (bit < count and belongs(Spot { column: bit / side, level: bit % side }))
-  }
-
-  if count <= 0 { return 0 }
-  last = count - 1
-  first_cells_where(last, belongs)
-    | (if belongs(Spot { column: last / side, level: last % side }) { u64(1) <<% last } else { 0 })
-}
-
 spec fn Hole.top(self, column: Int) -> Int { @bottom(column) + @lift(column) }
 
 spec fn Hole.is_open(self) -> Bool {
