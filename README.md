@@ -167,7 +167,7 @@ Every other swap is judged on the puzzles that are found. If it's refused for an
 | swaps.stet | Exchanges two colors in a puzzle, and plays it again to see whether it still holds |
 | drawing.stet, report.stet, main.stet | Text and the command line |
 | rules.stet, hole_rules.stet | The game and the opening of a hole, one cell at a time, for the claims to use |
-| proofs/ | The steps that prove those claims. They aren't compiled, and you needn't read them to know what's proved |
+| proofs/ | The steps that prove the claims, in a folder for each module. They aren't compiled, and you needn't read them to know what's proved |
 
 These are the times and peak memory on four cores, with the output going to a file.
 

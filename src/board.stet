@@ -1,5 +1,5 @@
 // The rules of the game, on bitboards.
-part rules, proofs/groups, proofs/moves, proofs/ending
+part rules, proofs/board/cores, proofs/board/moves, proofs/board/ending
 
 import ./columns { Cells, Column, Fall, Level, ceiling, has_cell, is_just, side }
 

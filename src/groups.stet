@@ -1,5 +1,5 @@
 // Tells a board's groups apart. The game never has to, since they all vanish at once.
-part proofs/flooding, proofs/regrouping
+part proofs/groups/flooding, proofs/groups/twins
 
 import ./board { Board, Gem, Spot, first_spot }
 import ./columns { Cells, Column, Level, side }

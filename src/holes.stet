@@ -6,13 +6,13 @@
 // over or beside the hole, or else all under or beside it. Four over it stay together if the hole
 // moves down, and four under it if the hole moves up, so each rules out the rest of a column.
 part hole_rules
-part proofs/opening
-part proofs/touching
-part proofs/crossings
-part proofs/runs
-part proofs/halves
-part proofs/grouping
-part proofs/sieve, proofs/breaking
+part proofs/holes/opening
+part proofs/holes/touching
+part proofs/holes/crossings
+part proofs/holes/runs
+part proofs/holes/halves
+part proofs/holes/half_crossings
+part proofs/holes/sieve, proofs/holes/breaking
 
 import ./board {
   Board, Spot, all_four_are_in_a_group, first_spot, groups_are_near_cores, is_core, link_count,

@@ -1,5 +1,5 @@
 // Turns the boards that a search finds into puzzles, and picks the best.
-part proofs/live_drops
+part proofs/openings/live_drops
 
 import ./board { Board, Drop, Gem, Gravity, Spot }
 import ./columns { Cells, Column, Level, floor, side }

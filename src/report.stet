@@ -1,5 +1,5 @@
 // A puzzle as it's printed: the board, the trigger and the answer, a frame at a time.
-part proofs/frames
+part proofs/report/frames
 
 import ./board { Board, Drop, Gem, Spot }
 import ./columns { Cells }

@@ -2,7 +2,7 @@
 //
 // A swap is judged twice. Before the search, `early_refusal` looks for a part of the request that
 // rules it out for every puzzle. Then `of_puzzle` has the last word, on each puzzle that's found.
-part proofs/exchanging, proofs/obstacles
+part proofs/swaps/exchanging, proofs/swaps/obstacles
 
 import ./board { Board, Cascade, Drop, Gem, Spot, flip_gem }
 import ./columns { Cells }
