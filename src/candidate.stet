@@ -21,6 +21,7 @@ pub type Base = Int where 0 <= it < 2 * lane_count
 
 // Returns a candidate that has no lane, anchor or cost yet.
 pub fn of(shape: Shape, gem: Gem) -> Candidate {
+  // Only the flat line of four has a fourth column, and it lifts them all alike.
   lift = max(shape.lift(0), max(shape.lift(1), shape.lift(2)))
   base = if gem == flip_gem { lane_count } else { 0 }
   (shape.cells << shape_at)

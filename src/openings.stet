@@ -7,23 +7,40 @@ import ./goals { Goal }
 import ./puzzle { Puzzle }
 import ./rows { Boards, lane_count }
 
-// One answer matters most, then having many drops that look promising but fall short, and then the
-// order of the boards. Returns none if every start has been used.
-pub fn best_puzzle(boards: [Board], goal: Goal, used_starts: Set<Board>) -> Puzzle? {
-  var best: Puzzle? = none, best_merit = (false, -1, 0)
-  for opening in liveliest_first(boards) {
-    // Every live drop but the trigger could be a decoy, so this is the most that any other can
-    // have.
-    order = -(64 * opening.board + opening.bit)
-    if (true, Int(opening.live_drops) - 1, order) < best_merit { break }
+// How good a puzzle is. The fields are compared in turn, and greater is better.
+data Merit {
+  has_one_answer: Bool,
+  decoys: Int,  // The drops that look promising, but fall short.
+  earliness: Int,
+}
 
-    // With one clear, every live drop is an answer.
-    if goal.clears == 1 and (opening.live_drops == 1, 0, order) < best_merit { continue }
+Merit is Ordered
+
+const below_any_merit = Merit { has_one_answer: false, decoys: -1, earliness: 0 }
+
+// Returns the puzzle with the most merit, or none if every start has been used.
+pub fn best_puzzle(boards: [Board], goal: Goal, used_starts: Set<Board>) -> Puzzle? {
+  var best: Puzzle? = none, best_merit = below_any_merit
+  for opening in liveliest_first(boards) {
+    earliness = opening.earliness()
+
+    // At best, every live drop but the trigger is a decoy. No later opening can hope for more.
+    most_merit = Merit { has_one_answer: true, decoys: Int(opening.live_drops) - 1, earliness }
+    if most_merit < best_merit { break }
+
+    // With one clear, every live drop is an answer, so the merit is known without playing.
+    one_clear_merit = Merit { has_one_answer: opening.live_drops == 1, decoys: 0, earliness }
+    if goal.clears == 1 and one_clear_merit < best_merit { continue }
 
     (start, trigger) = take_back(boards[opening.board], opening.bit, goal)
     if used_starts.has(start) { continue }
     puzzle = Puzzle.of(start, trigger) else panic("a board rests without its trigger")
-    merit = (puzzle.has_one_answer(), puzzle.decoy_count(), order)
+    merit = Merit {
+      has_one_answer: puzzle.has_one_answer(),
+      decoys: puzzle.decoy_count(),
+      earliness,
+    }
+
     if merit > best_merit { (best, best_merit) = (puzzle, merit) }
   }
 
@@ -34,6 +51,11 @@ pub fn best_puzzle(boards: [Board], goal: Goal, used_starts: Set<Board>) -> Puzz
 // have cleared anything.
 data Opening { board: Size, bit: u8, live_drops: i32 = 0 }
 
+// A tie goes to the first board, and then to its first cell. So an opening's place in that order is
+// negated, to give the first the most merit.
+fn Opening.earliness(self) -> Int { -(side * side * @board + @bit) }
+
+// The sort is stable, so openings that are as lively as each other stay earliest first.
 fn liveliest_first(boards: [Board]) -> List<Opening> {
   var openings = List<Opening>()
   for index, board in boards {

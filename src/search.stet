@@ -17,11 +17,18 @@ const most_shards = 32
 // Runs one search. Each salt leads to different boards, and always to the same ones.
 pub fn find(goal: Goal, beam_width: BeamWidth, salt: u64, company: Company = :alone) -> Found {
   shard_count = (beam_width / company.shard_size).clamp(1, most_shards)
-
-  // Every shard's forecast has to hold, so each needs a wider margin when there are more.
-  caution = (12.0 + 2.0 * F64(shard_count).ln()).sqrt()
+  caution = caution_for(shard_count)
   find_with(goal, beam_width, Noise { salt }, Plan { shard_count, caution })
 }
+
+// A miss starts the search again, but a wide margin slows every round. So aim for a miss in no more
+// than one round in e^6, which is about 400.
+const miss_exponent = 6.0
+
+// Returns the forecasts' margin, in standard deviations. A normal sample strays past a margin of c
+// with a chance under e^(-c^2 / 2). Every shard's forecast has to hold, so this solves for the c at
+// which their chances add up to e^-miss_exponent.
+fn caution_for(shard_count: Int) -> F64 { (2.0 * (miss_exponent + F64(shard_count).ln())).sqrt() }
 
 // If a forecast misses, it starts again with more caution. With enough, a forecast can't miss.
 fn find_with(goal: Goal, beam_width: BeamWidth, noise: Noise, plan: Plan) -> Found {

@@ -1,6 +1,6 @@
 #!/bin/sh
-# A seed has to keep giving the same puzzles. The checksums are of all that the program printed,
-# and its exit code, before it was tuned, plus today's advice on flips. It runs in an empty folder.
+# A seed has to keep giving the same puzzles. Each checksum is of all that the built program,
+# $PROGRAM, prints on both streams, and of its exit code if it fails. It runs in an empty folder.
 set -eu
 
 expect_sum() {
