@@ -1,6 +1,8 @@
 # Chain Reaction Composer
 
-Builds boards for a falling-gem puzzle on which one drop sets off a long cascade. It starts from the finished board and undoes one clear at a time, and prints each puzzle with its trigger and a frame-by-frame answer.
+This command is for designers of falling-gem games. It builds showpiece boards, on which one dropped gem sets off a long cascade of clears. It starts from the finished board and undoes one clear at a time. Then it prints each puzzle with its *trigger*, which is the drop that starts it, and a frame-by-frame answer.
+
+Build it, and compose a puzzle with a dozen clears:
 
     stet build -o tmp/cascade
     tmp/cascade compose --clears 12 --seed 1
@@ -45,11 +47,11 @@ R R G B R R G R     R R G B R R G R     . . . . . . . .     R R G B R R * R
 - If a purple group vanishes, gravity reverses before they fall. That's a *flip*.
 - A puzzle has *one answer* if no other drop sets off as many clears as its trigger, or more.
 
-## Commands
+## Composing puzzles
+You can choose a puzzle's clears and flips, and the board that it leaves:
 
     tmp/cascade compose --clears 16 --flips 6 --count 3 --unique
     tmp/cascade compose --clears 10 --finish boards/finish.txt
-    tmp/cascade solve boards/three.txt
 
 | Option of `compose` | What it sets | Default |
 |-|-|-|
@@ -64,12 +66,6 @@ R R G B R R G R     R R G B R R G R     . . . . . . . .     R R G B R R * R
 | `--beam N` | how many boards a search keeps after undoing each clear | 2000 |
 | `--tries N` | how many searches to run for a puzzle before giving up | 20 |
 
-`solve` tries every drop on a board, such as one that you've edited, and shows the longest cascade. Both commands take `--color auto`, `always` or `off`. An option that takes a value is refused if it's given twice, even if the values agree.
-
-A BOARD is a file, or `-` for standard input, with eight rows of eight cells: `R`, `Y`, `G`, `B`, `P` or `.`. You can paste one that was printed. Gravity pulls down, unless there's a line of `=` above the rows. Nothing on it may be about to clear or fall, and its text can be at most 64 KiB.
-
-The exit code is 1 if too few puzzles were found or no drop clears anything, 2 for a bad option, script or board or a swap that can't be made, and 3 if output was lost, including help. If the reader goes away, as with `| head`, it ends quietly with 141.
-
 ### Many flips
 These are the most flips that are usually found with the default `--beam` and `--tries`, an empty finish and no script:
 
@@ -83,10 +79,57 @@ Past these limits, a larger `--beam` or `--tries` can be of little use. Ask for 
 
     tmp/cascade compose --script P,P,P,X,P,X,P,P,X --flips 6 --seed 1
 
+## Solving a board
+`solve` tries every drop on a board, such as one that you've edited, and shows the longest cascade:
+
+    tmp/cascade solve boards/three.txt
+
+It prints this, and then the finished board:
+
+```
+Longest cascade: 3 clears, 1 flip, one answer
+
+---------------
+. . . . . . . .
+. . . . . . . .
+. . . . . . . .
+. . . . . . . .
+. G P . . . . .
+. R G Y . . . .
+. R G P . . . B
+Y R G P P . B B
+===============
+1 2 3 4 5 6 7 8
+
+Trigger: red in column 1
+Other legal drops: 39 tried, 5 with a shorter cascade
+
+drop red            1: red              2: green            3: purple, flip
+---------------     ---------------     ---------------     ---------------
+. . . . . . . .     . . . . . . . .     . . . . . . . .     . . . . . . . .
+. . . . . . . .     . . . . . . . .     . . . . . . . .     . . . . . . . .
+. . . . . . . .     . . . . . . . .     . . . . . . . .     . . . . . . . .
+. . . . . . . .     . . . . . . . .     . . . . . . . .     . . . . . . . .
+. G P . . . . .     . G P . . . . .     . . P . . . . .     . . . . . . . .
+. R G Y . . . .     . * G Y . . . .     . . * Y . . . .     . . . Y . . . .
+@ R G P . . . B     * * G P . . . B     . . * P . . . B     . . . * . . . B
+Y R G P P . B B     Y * G P P . B B     Y * * P P . B B     Y . * * * . B B
+===============     ===============     ===============     ===============
+```
+
+## Boards, color and exit codes
+A BOARD is a file, or `-` for standard input, with eight rows of eight cells: `R`, `Y`, `G`, `B`, `P` or `.`. You can paste one that was printed. Gravity pulls down, unless there's a line of `=` above the rows. Nothing on it may be about to clear or fall, and its text can be at most 64 KiB.
+
+Both commands take `--color auto`, `always` or `off`. An option that takes a value is refused if it's given twice, even if the values agree.
+
+The exit code is 1 if too few puzzles were found or no drop clears anything, 2 for a bad option, script or board or a swap that can't be made, and 3 if output was lost, including help. If the reader goes away, as with `| head`, it ends quietly with 141.
+
 ## Scripts
 Without a script, every clear in a composed puzzle is one group of exactly four gems. A script lists the clears in the order that they happen, with commas between them and no spaces. This one asks for five green gems, then a flip, and then a red and a yellow group together:
 
     tmp/cascade compose --script G5,P,R+Y --seed 1
+
+Its answer begins with these frames:
 
 ```
 drop green          1: green            2: purple, flip     3: RY
@@ -147,7 +190,65 @@ Two kinds are refused before any search, since no puzzle could survive them:
 
 Every other swap is judged on the puzzles that are found. If it's refused for any of a run's puzzles, none of them is printed. So with purple, or with a step that has both an `X` and one of the two colors, the puzzles are kept in memory until the last has been found, and a run that's stopped loses them.
 
+## What is proved, and what is only tested
+It's proved that each puzzle is true, up to the point where it's turned into text. Reading what you give it, finding a puzzle and printing it are only tested.
+
+### Proved
+The proofs rest on src/rules.stet, which words the game one cell at a time and calls none of the code that plays it. The claims are in the files of src/ that are named below, and `stet prove --list-claims` lists them.
+
+The game follows its rules on every board (board.stet).
+- A gem counts as in a group exactly when it's joined to three more of its color.
+- A drop is refused exactly when its column is full. Otherwise it adds its gem on top of that column, and changes nothing else.
+- A clear reverses gravity exactly when a purple gem vanishes. Every gem that's left stays in its column, in the same order on the screen, and none is left floating.
+- A cascade always plays on until no group is left, without a crash, and its counts of clears and flips are right.
+
+Every puzzle is true, including scripted and swapped ones (puzzle.stet and report.stet).
+- Nothing on its board clears or falls before the drop.
+- Its trigger is legal, and sets off exactly the stated numbers of clears and flips.
+- It counts as having one answer exactly when every other legal drop sets off fewer clears.
+- Its other answers are exactly the other drops that set off as many clears or more, each with its true number.
+- Its frames are the drop, each clear in turn, and the finish. They mark just the gem that was dropped or those that vanish, and each board follows from the one before.
+- The trigger that `solve` picks has the longest cascade, and is the leftmost that does. On a board that it accepts, it picks one unless no drop clears anything.
+
+A swap changes only its two colors (swaps.stet and main.stet).
+- A pair that's accepted has the colors of its two letters.
+- A swapped puzzle starts from the composed board, with those colors exchanged and nothing else changed. They're exchanged in its trigger too, which stays in its column.
+- Without `--swap`, the composed puzzle is left as it is.
+- If the finish or a step rules out a swap before the search, it would have been refused for every puzzle that could be found.
+
+These single parts of the search are right (composer.stet, columns.stet, holes.stet, hole_rules.stet and openings.stet).
+- The part that hands out a run's puzzles never gives the same starting board twice.
+- The quick way of making gems fall moves each one by the number of gaps under it, and lifting them undoes that.
+- Without a script, the search finds exactly the places where a gap for a group can be opened: those where the gap fits, rests on something and leaves no group on the board. It also tells exactly which gems such a gap would touch. Both hold for each of its 19 shapes, on any board with no floating gem.
+- The quick count of the drops that clear something on a starting board is right.
+
+Input is limited, and lost output is noticed (main.stet).
+- Each read of a board has a size limit.
+- A run ends with 3 exactly when writing a puzzle or the help has failed, unless a crash, a signal or a reader that goes away ends it first.
+
+### Checked on every call
+The program checks these as it runs, before it prints a puzzle. It's proved that `compose` shows no puzzle, swapped or not, that would fail either of the first two.
+- A composed puzzle has the clears, flips and finish that you asked for, and one answer if you gave `--unique`. An empty finish may be either way up.
+- Each clear of a scripted puzzle is exactly its step: those groups, in those colors and sizes, and nothing else.
+- A swapped puzzle has the original's frames and other answers, in the new colors.
+- On each board that a search keeps, just the new gems vanish, and the rest fall back into place.
+- Every gem that's drawn has one of the five colors.
+
+With `--unique`, a puzzle that has several answers is passed over. A swap that fails a check is refused, and any other failure would stop the program.
+
+### Only tested
+- The printed text is true, with its captions, its "Also an answer" lines and its counts of other drops. src/plain_reader.tests reads it as a player would, and replays it in a second, cell-by-cell version of the game, in src/plain.tests.
+- Options, scripts and boards are read correctly, and are refused when they should be.
+- The program doesn't crash, its other exit codes are right, and a run that's cut short has given its seed.
+- Searches succeed, and a seed composes the same puzzles on any number of cores, and with or without `--swap`. test/seeds.sh pins what some full-size runs print.
+- A swap is refused only when it has to be, and nothing is printed then. Every swap that the finish or a step rules out is refused before the search.
+- The search's proved parts work together, the 19 shapes are all that there are, its other shortcuts (costs, forecasts, the queue and the beam) lose no candidate, and the best puzzle is the one picked. src/plain_search.tests has a search to compare with, which plays every candidate forward.
+- A script's search can reach every shape, and every way for groups to rest on each other. On crowded boards, it's compared with one that tries every place, in src/plain_rewind.tests.
+- The advice is right when too few puzzles are found, and so is the table of flips, which test/flips.sh measures again on a few seeds.
+
 ## How it works
+The searches only propose boards. A board becomes a puzzle once every legal drop has been played on it.
+
 | In src/ | What it has |
 |-|-|
 | columns.stet | A column in each byte of a word. Gravity is bit extraction on all eight at once, and bit deposit undoes it |
@@ -164,10 +265,12 @@ Every other swap is judged on the puzzles that are found. If it's refused for an
 | outlines.stet | The limits on room and flips that a request has to meet |
 | composer.stet, openings.stet | Searches run side by side, and the choice of a puzzle from what each finds |
 | puzzle.stet | Plays every legal drop. Nothing else can make a puzzle |
-| swaps.stet | Exchanges two colors in a puzzle, and plays it again to see whether it still holds |
+| swaps.stet | Refuses a swap that no puzzle could survive. Otherwise it exchanges two colors in a puzzle, and plays it again to see whether it still holds |
 | drawing.stet, report.stet, main.stet | Text and the command line |
 | rules.stet, hole_rules.stet | The game and the opening of a hole, one cell at a time, for the claims to use |
 | proofs/ | The steps that prove the claims, in a folder for each module. They aren't compiled, and you needn't read them to know what's proved |
+| main.tests, main_tests/ | Tests of the whole command, with a file for each subject. The outputs that they expect are in test/samples/ |
+| plain*.tests | The slow, plain models that each module's tests compare with |
 
 These are the times and peak memory on four cores, with the output going to a file.
 
@@ -180,57 +283,3 @@ These are the times and peak memory on four cores, with the output going to a fi
 | `-c 14 -f 7 --beam 200000` | 0.23 s | 0.60 s | 14 MB |
 
 A beam of a million takes 1.3 s and 90 MB for 12 clears, or 16 s and 350 MB for the script `R,Y,G,P,B5,R+Y,P6,G,B8`. Both grow in step with `--beam`, which has no upper limit, so a huge one can use up the memory.
-
-## How sure it is
-The proofs rest on src/rules.stet, which words the game one cell at a time and calls none of the code that plays it.
-
-They cover a puzzle up to the point where it's turned into text. Reading your options, script and board is only tested, and so is printing. It isn't proved that `compose` finds a puzzle, that a swap is accepted, or that the program never crashes.
-
-**Proved** of the game, on every board:
-- A gem counts as in a group exactly when it's joined to three more of its color.
-- A drop is refused exactly when its column is full. Otherwise it adds its gem on top of that column, and changes nothing else.
-- A clear reverses gravity exactly when a purple gem vanishes. Every gem that's left stays in its column, in the same order on the screen, and none is left floating.
-- A cascade always plays on until no group is left, without a crash, and its counts of clears and flips are right.
-
-**Proved** of every puzzle, including scripted and swapped ones:
-- Nothing on its board clears or falls before the drop.
-- Its trigger is legal, and sets off exactly the stated numbers of clears and flips.
-- It counts as having one answer exactly when every other legal drop sets off fewer clears.
-- Its other answers are exactly the other drops that set off as many clears or more, each with its true number.
-- Its frames are the drop, each clear in turn, and the finish. They mark just the gem that was dropped or those that vanish, and each board follows from the one before.
-- The trigger that `solve` picks has the longest cascade, and is the leftmost that does. On a board that it accepts, it picks one unless no drop clears anything.
-
-**Proved** of `--swap`:
-- A swapped puzzle starts from the composed board, with the pair's two colors exchanged and nothing else changed. They're exchanged in its trigger too, which stays in its column.
-- Without `--swap`, the composed puzzle is left as it is.
-- If the finish or a step rules out a swap before the search, it would have been refused for every puzzle that could be found.
-
-It's only tested that a seed composes the same puzzles with and without `--swap`, and that every swap of those two kinds is refused before the search.
-
-**Proved** of output: a run ends with 3 exactly when writing a puzzle or the help has failed, unless a crash, a signal or a reader that goes away ends it first.
-
-**Proved** of single parts of the search:
-- The part that hands out a run's puzzles never gives the same starting board twice.
-- Its quick way of making gems fall moves each one by the number of gaps under it, and lifting them undoes that.
-- Without a script, it finds exactly the places where a gap for a group can be opened: those where the gap fits, rests on something and leaves no group on the board. It also tells exactly which gems the gap would touch. Both hold for each of its 19 shapes, on any board with no floating gem.
-- Its quick count of the drops that clear something on a starting board is right.
-
-Putting those parts together is only tested.
-
-**Checked on every call,** before a puzzle is printed:
-- A composed puzzle has the clears, flips and finish that you asked for, and one answer if you gave `--unique`. An empty finish may be either way up.
-- Each clear of a scripted puzzle is exactly its step: those groups, in those colors and sizes, and nothing else.
-- A swapped puzzle has the original's frames and other answers, in the new colors.
-- On each board that a search keeps, just the new gems vanish, and the rest fall back into place.
-- Every gem that's drawn has one of the five colors.
-
-It's proved that `compose` shows no puzzle, swapped or not, that would fail either of the first two checks. With `--unique`, a puzzle that has several answers is passed over. A swap that fails a check is refused, and any other failure would stop the program.
-
-**Only tested:**
-- That the printed text is true, with its captions, its "Also an answer" lines and its counts of other drops. src/plain_reader.tests reads it as a player would, and replays it in a second, cell-by-cell version of the game, in src/plain.tests.
-- That options, scripts and boards are read correctly and refused when they should be, that a run that's cut short has given its seed, and the other exit codes. Of reading, it's only proved that each read has a size limit, and that a pair that's accepted has the colors of its two letters.
-- That a swap is refused only when it has to be, and that nothing is printed then.
-- That the 19 shapes are all that there are, that the search's other shortcuts (costs, forecasts, the queue and the beam) lose no candidate, and that the best puzzle is the one picked. They're compared with a search that plays every candidate forward, in src/plain_search.tests, and test/seeds.sh pins what some full-size runs print.
-- That a script's search can reach every shape and every way for groups to rest on each other. On crowded boards, it's compared with one that tries every place, in src/plain_rewind.tests.
-- That searches succeed, and that a seed gives the same puzzles on any number of cores.
-- The advice when too few puzzles are found, and the table of flips, which test/flips.sh measures again on a few seeds.
