@@ -54,6 +54,7 @@ pub proof fn has_twin(one: Board, other: Board, found: [Group], twins: [Group], 
     twin.cells == group.cells and twin.gem.code == other.code_at(spot)
   }
 
+  // The gem is in a group on the other board too, so one of the twins holds it.
   prove other.is_in_group(spot)
   if twins.first_where(it => spot.is_in(it.cells)) is some(twin) {
     group_is_inside(one, other, group, twin, spot)

@@ -5,10 +5,8 @@ proof fn empty_board_is_kept(pair: Swap, finish: Board) {
   claim if finish.is_empty() { pair.of_board(finish) == finish }
 
   board.no_gems_is_empty(finish)
-  prove if finish.occupied() == 0 {
-    finish.ones == 0 and finish.twos == 0 and finish.fours == 0
-  } by bits
 
+  // Neither color has any gems to exchange.
   prove if finish.occupied() == 0 { finish.cells_of(pair.first) == 0 }
   prove if finish.occupied() == 0 { finish.cells_of(pair.second) == 0 }
 }
@@ -92,6 +90,8 @@ proof fn twins_keep_step(pair: Swap, step: Step, found: List<Group>, twins: List
   } by {
     tally_is_exchanged(pair, found, twins, pair.first, size)
     tally_is_exchanged(pair, found, twins, pair.second, size)
+
+    // The step bounds both colors, before the swap and after it.
     step_bounds_tally(step, found, pair.first, size)
     step_bounds_tally(step, found, pair.second, size)
     step_bounds_tally(step, twins, pair.first, size)
